@@ -1,0 +1,146 @@
+// What the planner enters: the stations of the line, and what each model needs at each of them.
+import json { Json }
+import unicode
+
+pub type Name = Text where not it.is_blank(), "can't be blank"
+pub type WorkSeconds = Int where 0 <= it <= 86_400, "must be from 0 to 86,400 seconds"
+
+pub table Kind | label: Str {
+  fixture      | "Fixture"
+  part         | "Part"
+  setting      | "Setting"
+}
+
+pub Kind is Json
+
+pub data Model is Json { key id: Int, name: Name }
+
+// One thing that may vary between models. `seconds` is how long it takes to change, and `values`
+// has each model's value under that model's id.
+pub data Item is Json {
+  key id: Int,
+  kind: Kind,
+  name: Name,
+  seconds: WorkSeconds,
+  values: Map<Int, Text>,
+}
+
+pub data Station is Json { key id: Int, name: Name, items: List<Item> = [] }
+
+// The line changes over from `outgoing` to `incoming`. `others` are the rest of its models.
+pub data Setups is Json {
+  outgoing: Model,
+  incoming: Model,
+  others: List<Model> = [],
+  stations: List<Station> = [],
+  next_id: Int,
+}
+
+pub fn name_from(typed: Str) -> Name? { Name.of(unicode.trim(typed)) }
+
+pub fn is_same_name(a: Str, b: Str) -> Bool { unicode.name_key(a) == unicode.name_key(b) }
+
+// This is empty if the model doesn't use the item.
+pub fn Item.value(self, model: Model) -> Text { @values.get(model.id) else "" }
+
+// A stray space would make two equal values differ. Case is kept, since mA isn't MA.
+pub fn Item.set_value(edit self, model: Model, typed: Str) {
+  var spaced = ""
+  for char in unicode.nfc(typed).chars {
+    spaced.push_char(if char.is_space() { ' ' } else { char })
+  }
+
+  @values[model.id] = spaced.words().list().join(" ")
+}
+
+pub fn Setups.new(outgoing: Name, incoming: Name) -> Setups {
+  Setups {
+    outgoing: Model { id: 1, name: outgoing },
+    incoming: Model { id: 2, name: incoming },
+    next_id: 3,
+  }
+}
+
+fn Setups.new_id(edit self) -> Int {
+  @next_id += 1
+  @next_id - 1
+}
+
+// Returns all the models, in the order in which they were added.
+pub fn Setups.models(self) -> List<Model> {
+  (@others + [@outgoing, @incoming]).sorted_by(model => model.id)
+}
+
+// Models mostly resemble each other, so a new one starts as a copy of the outgoing one.
+pub fn Setups.add_model(edit self, name: Name) -> Model {
+  model = Model { id: @new_id(), name }
+  for edit station in @stations {
+    for edit item in station.items { item.values[model.id] = item.value(@outgoing) }
+  }
+
+  @others.push(model)
+  model
+}
+
+pub fn Setups.rename_model(edit self, id: Int, name: Name) {
+  if @outgoing.id == id { @outgoing.name = name }
+  if @incoming.id == id { @incoming.name = name }
+  if edit @others.first_where(model => model.id == id) is some(model) { model.name = name }
+}
+
+// The outgoing and incoming models can't be removed.
+pub fn Setups.remove_model(edit self, id: Int) {
+  at = @others.find_where(model => model.id == id) else return
+  _ = @others.remove(at)
+  for edit station in @stations {
+    for edit item in station.items { _ = item.values.swap_remove(id) }
+  }
+}
+
+pub fn Setups.swap_models(edit self) { @outgoing = replace(edit @incoming, @outgoing) }
+
+pub fn Setups.choose_incoming(edit self, id: Int) {
+  if id == @outgoing.id { return @swap_models() }
+  at = @others.find_where(model => model.id == id) else return
+  @incoming = replace(edit @others[at], @incoming)
+}
+
+pub fn Setups.choose_outgoing(edit self, id: Int) {
+  if id == @incoming.id { return @swap_models() }
+  at = @others.find_where(model => model.id == id) else return
+  @outgoing = replace(edit @others[at], @outgoing)
+}
+
+// Adds a station to the end of the line, and returns its id.
+pub fn Setups.add_station(edit self, name: Name) -> Int {
+  id = @new_id()
+  @stations.push(Station { id, name })
+  id
+}
+
+pub fn Setups.station(self, id: Int) -> edit Station? {
+  @stations.first_where(station => station.id == id)
+}
+
+pub fn Setups.add_item(
+  edit self,
+  station_id: Int,
+  kind: Kind,
+  name: Name,
+  seconds: WorkSeconds,
+  values: [(Model, Text)],
+) {
+  var item = Item { id: @new_id(), kind, name, seconds, values: Map() }
+  for (model, value) in values { item.set_value(model, value) }
+  if edit @station(station_id) is some(station) { station.items.push(item) }
+}
+
+pub fn Setups.change_item(edit self, id: Int, change: fn(edit Item)) {
+  for edit station in @stations {
+    if edit station.items.first_where(item => item.id == id) is some(item) { change(edit item) }
+  }
+}
+
+pub fn Setups.remove_item(edit self, id: Int) {
+  for edit station in @stations { station.items.retain(item => item.id != id) }
+}

@@ -1,0 +1,49 @@
+fn one_item(outgoing: Str, incoming: Str) -> Setups {
+  var setups = Setups("A", "B")
+  station = setups.add_station("Drum")
+  setups.add_item(station, :setting, "Torque", 10, [
+    (setups.outgoing, outgoing),
+    (setups.incoming, incoming),
+  ])
+  setups
+}
+
+fn values(setups: Setups) -> List<Text> {
+  setups.models().map(model => setups.stations[0].items[0].value(model))
+}
+
+expect name_from("  Drum ") == "Drum"
+expect name_from(" \u{a0}") is none
+
+test "values lose their stray spaces, and keep their case" {
+  expect values(one_item(" 12  mA\u{a0}", "12\u{a0}MA")) == ["12 mA", "12 MA"]
+}
+
+test "a new model starts as a copy of the outgoing one, and takes its values when it goes" {
+  var setups = one_item("12", "14")
+  third = setups.add_model("C")
+  expect values(setups) == ["12", "14", "12"]
+  setups.remove_model(third.id)
+  expect setups.stations == one_item("12", "14").stations
+}
+
+test "a model that's part of the changeover isn't removed" {
+  var setups = one_item("12", "14")
+  setups.remove_model(setups.incoming.id)
+  expect setups == one_item("12", "14")
+}
+
+type ModelId = Int where 1 <= it <= 4
+
+test "choosing models never loses one, or changes over from one to itself" (
+  choices: List<(Bool, ModelId)>,
+) {
+  var setups = Setups("A", "B")
+  _ = setups.add_model("C")
+  _ = setups.add_model("D")
+  for (is_outgoing, id) in choices {
+    if is_outgoing { setups.choose_outgoing(id) } else { setups.choose_incoming(id) }
+    expect id == if is_outgoing { setups.outgoing.id } else { setups.incoming.id }
+    expect setups.models().map(model => model.name) == ["A", "B", "C", "D"]
+  }
+}
