@@ -1,0 +1,35 @@
+// How steps and times are put into words.
+import ./plan { Change, Phase }
+import ./setups { Kind }
+
+pub data Instruction { title: Text, detail: Text }
+
+table verb(kind: Kind, had_one: Bool, needs_one: Bool) -> Str {
+  :fixture or :part | true  | true  => "Swap"
+  :fixture          | false | true  => "Mount"
+  :fixture          | _     | false => "Remove"
+  :part             | false | true  => "Stock"
+  :part             | _     | false => "Clear out"
+  :setting          | _     | true  => "Set"
+  :setting          | _     | false => "Turn off"
+}
+
+pub fn instruction(change: Change, phase: Phase) -> Instruction {
+  if phase == :fetch {
+    return Instruction { title: "Fetch {change.name}", detail: change.to }
+  }
+
+  values = [change.from, change.to].filter(value => not value.is_empty())
+  action = verb(change.kind, not change.from.is_empty(), not change.to.is_empty())
+  Instruction { title: "{action} {change.name}", detail: values.join(" → ") }
+}
+
+pub fn duration(seconds: Int) -> Text {
+  parts = [(seconds / 3600, "h"), (seconds / 60 % 60, "min"), (seconds % 60, "s")]
+  shown = parts.filter(((count, _)) => count > 0).map(((count, unit)) => "{count} {unit}")
+  if shown.is_empty() { "0 s" } else { shown.join(" ") }
+}
+
+pub fn beats(count: Int) -> Text { count.with_noun("beat", "beats") }
+
+expect [0, 45, 60, 150, 3605].map(duration) == ["0 s", "45 s", "1 min", "2 min 30 s", "1 h 5 s"]
