@@ -1,3 +1,4 @@
+import ./plan { Step }
 import ./setups { Kind, Name, Setups, WorkSeconds }
 
 fn add(
@@ -26,3 +27,11 @@ pub fn three_stations() -> Setups {
   add(edit setups, door, :part, "Trim", "", "Chrome", 20)
   setups
 }
+
+// These are all the steps of `three_stations`.
+pub const fetch_cradle = Step { station: 0, change: 0, phase: :fetch }
+pub const swap_cradle = Step { station: 0, change: 0, phase: :fit }
+pub const set_torque = Step { station: 0, change: 1, phase: :fit }
+pub const remove_jig = Step { station: 2, change: 0, phase: :fit }
+pub const fetch_trim = Step { station: 2, change: 1, phase: :fetch }
+pub const stock_trim = Step { station: 2, change: 1, phase: :fit }

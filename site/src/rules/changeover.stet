@@ -1,0 +1,137 @@
+// A changeover that's under way: where the belt is, what's been ticked off, and each beat so far.
+import ./belt { Belt, Gap }
+import ./plan { Plan, Step }
+
+// A beat in which the line stood still. `open` is what the station still had to do.
+pub data Hold { station: Size, open: List<Step> }
+
+// `moves` is how far the belt had gone once this beat was called.
+pub data Beat { moves: Size, hold: Hold? }
+
+pub type Changeover {
+  pub readonly plan: Plan,
+  pub readonly belt: Belt,
+  pub readonly done: Set<Step>,
+  pub readonly beats: List<Beat>,
+}
+  // Nothing at a station has been changed while an old unit is in it, or has yet to reach it.
+  claim every step in @done {
+    step.phase == :fetch or @belt.slot(step.station) is not :old_unit(_)
+  }
+  // A station that has a new unit in it has had all its changes.
+  claim every step: Step {
+    if @plan.has_step(step) and @belt.slot(step.station) is :new_unit(_) { @done.has(step) }
+  }
+  // Only the plan's steps are ticked, and nothing is fitted that hasn't been fetched.
+  claim every step in @done { @plan.has_step(step) }
+  claim every step in @done {
+    if @plan.has_step(fetching(step)) { @done.has(fetching(step)) }
+  }
+
+fn fetching(step: Step) -> Step { Step { ..step, phase: :fetch } }
+
+fn fitting(step: Step) -> Step { Step { ..step, phase: :fit } }
+
+pub fn Changeover.new(take plan: Plan, gap: Gap) -> Changeover {
+  Changeover { plan, belt: Belt { gap }, done: Set(), beats: [] }
+}
+
+// Why a step can't be ticked, or its tick can't be taken back.
+pub type Lock = not_in_plan | old_unit_to_come | new_unit_entered | not_fetched | already_fitted
+
+pub fn Changeover.lock(self, step: Step) -> Lock? {
+  if not @plan.has_step(step) { return :not_in_plan }
+  slot = @belt.slot(step.station)
+  if slot is :new_unit(_) { return :new_unit_entered }
+  if step.phase == :fetch {
+    return if @done.has(fitting(step)) { :already_fitted } else { none }
+  }
+
+  if slot is :old_unit(_) { return :old_unit_to_come }
+  if @plan.has_step(fetching(step)) and not @done.has(fetching(step)) { return :not_fetched }
+  none
+}
+
+// Ticks a step or takes its tick back. Returns false if the step is locked.
+pub fn Changeover.mark(edit self, step: Step, is_done: Bool) -> Bool {
+  spec slot = old @belt.slot(step.station)
+  spec is_at_hand = old (@done.has(fetching(step)) or not @plan.has_step(fetching(step)))
+
+  // Whatever is at hand can be fitted in an empty station, and what isn't can always be fetched.
+  claim if @plan.has_step(step) and step.phase == :fit { result == (slot == :empty and is_at_hand) }
+  claim if step.phase == :fetch and not is_at_hand { result }
+  claim if result { @done.has(step) == is_done } else { identical(self, old self) }
+  claim every other: Step { other == step or @done.has(other) == old @done.has(other) }
+  claim @belt == old @belt and @beats == old @beats and @plan == old @plan
+
+  if @lock(step) is not none { return false }
+  if is_done { _ = @done.add(step) } else { _ = @done.swap_remove(step) }
+  true
+}
+
+// Returns what a station has left to do, with the fetching first.
+pub fn Changeover.open_steps(self, station: Size) -> List<Step> {
+  require station < @plan.stations.size
+  claim every step: Step {
+    result.has(step) == (@plan.has_step(step) and step.station == station and not @done.has(step))
+  }
+
+  steps = @plan.steps_at(station, :fetch) + @plan.steps_at(station, :fit)
+  steps.filter(step => not @done.has(step))
+}
+
+// Whether the first new unit is just outside this step's station, and the step isn't done.
+spec fn Changeover.is_in_the_way(self, step: Step) -> Bool {
+  @plan.has_step(step) and not @done.has(step) and @belt.slot(step.station - 1) == :new_unit(1)
+}
+
+// Returns what would hold up the line if a beat were called now.
+pub fn Changeover.next_hold(self) -> Hold? {
+  claim if result is none {
+    every step: Step { not @is_in_the_way(step) }
+  }
+
+  claim if result is some(hold) {
+    hold.open.size > 0
+      and hold.open[0].station == hold.station
+      and every step: Step { hold.open.has(step) == @is_in_the_way(step) }
+  }
+
+  station = @belt.next_entry()
+  if station < 0 or station >= @plan.stations.size { return none }
+  open = @open_steps(station)
+  if open.is_empty() { none } else { Hold { station, open } }
+}
+
+// It's over once the first new unit has rolled off the end of the line.
+pub fn Changeover.is_finished(self) -> Bool { @belt.slot(@plan.stations.size) is :new_unit(_) }
+
+// Calls a beat, in which the line either moves or is held. Returns false if it's already finished.
+pub fn Changeover.advance(edit self) -> Bool {
+  spec held_by = old @next_hold()
+  claim result == not old @is_finished()
+  claim @belt.moves == old @belt.moves + (if result and held_by is none { 1 } else { 0 })
+  claim if result {
+    @beats == old @beats + [Beat { moves: @belt.moves, hold: held_by }]
+  }
+
+  claim @belt.gap == old @belt.gap and @done == old @done and @plan == old @plan
+
+  if @is_finished() { return false }
+  hold = @next_hold()
+  if hold is none { @belt.move() }
+  @beats.push(Beat { moves: @belt.moves, hold })
+  true
+}
+
+pub type Status = running_old | changing | blocking | ready | running_new
+
+pub fn Changeover.status(self, station: Size) -> Status {
+  match @belt.slot(station) {
+    :old_unit(_) => :running_old
+    :new_unit(_) => :running_new
+    :empty if @open_steps(station).is_empty() => :ready
+    :empty if station == @belt.next_entry() => :blocking
+    :empty => :changing
+  }
+}
