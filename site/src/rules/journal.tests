@@ -1,0 +1,34 @@
+import ./helpers { fetch_cradle, swap_cradle, three_stations }
+
+fn begin() -> Journal {
+  Journal { plan: plan.derive(three_stations()), pacing: Pacing { gap: 1, beat_seconds: 60 } }
+}
+
+test "what's refused or repeated isn't recorded" {
+  var journal = begin()
+  for entry in [
+    Entry.tick(swap_cradle),
+    :untick(fetch_cradle),
+    :tick(fetch_cradle),
+    :tick(fetch_cradle),
+  ] {
+    journal.record(entry)
+  }
+
+  expect journal.entries == [:tick(fetch_cradle)]
+}
+
+test "undo takes back a fixture's change before the beat that emptied its station" {
+  var journal = begin()
+  for entry in [Entry.tick(fetch_cradle), :beat, :tick(swap_cradle)] { journal.record(entry) }
+  journal.undo()
+  expect journal.replay().belt.moves == 1 and not journal.replay().done.has(swap_cradle)
+  journal.undo()
+  expect journal.replay().belt.moves == 0 and journal.replay().done.has(fetch_cradle)
+}
+
+test "a journal that was edited by hand can't skip the rules" {
+  nowhere = Step { station: 7, change: 7, phase: :fit }
+  run = Journal { ..begin(), entries: [:tick(swap_cradle), :tick(nowhere), :beat, :beat] }.replay()
+  expect run.done.size == 0 and run.belt.moves == 1
+}
