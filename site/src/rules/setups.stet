@@ -46,7 +46,7 @@ pub fn Item.value(self, model: Model) -> Text { @values.get(model.id) else "" }
 // A stray space would make two equal values differ. Case is kept, since mA isn't MA.
 pub fn Item.set_value(edit self, model: Model, typed: Str) {
   var spaced = ""
-  for char in unicode.nfc(typed).chars {
+  for char in unicode.nfc(unicode.trim(typed)).chars {
     spaced.push_char(if char.is_space() { ' ' } else { char })
   }
 

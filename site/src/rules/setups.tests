@@ -17,6 +17,7 @@ expect name_from(" \u{a0}") is none
 
 test "values lose their stray spaces, and keep their case" {
   expect values(one_item(" 12  mA\u{a0}", "12\u{a0}MA")) == ["12 mA", "12 MA"]
+  expect values(one_item("", "\u{feff}")) == ["", ""]
 }
 
 test "a new model starts as a copy of the outgoing one, and takes its values when it goes" {

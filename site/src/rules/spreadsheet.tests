@@ -1,0 +1,37 @@
+import ./helpers { three_stations }
+import ./plan
+
+const header = "Station,Kind,Item,Seconds,A,B\n"
+
+test "what's written reads back as the same plan, whatever is in a value" (value: Text) {
+  var line = three_stations()
+  line.swap_models()
+  _ = line.add_station("Packing, \"late\"")
+  station = line.add_station("=1+1")
+  line.add_item(station, :part, "007", 5, [(line.outgoing, "-5 °C"), (line.incoming, value)])
+  expect plan.derive(read(write(line))) == plan.derive(line)
+}
+
+test "a station's rows may be apart, short, or spelled in another case" {
+  line =
+    read("station;kind;item;seconds;A;B\nDrum;part;Bolt;5;M6\n;;;\nDoor\ndrum;SETTING;Torque;9;1;2")
+  expect line.stations.map(station => ("{station.name}", station.items.size))
+    == [("Drum", 2), ("Door", 0)]
+  expect line.stations[0].items[0].value(line.incoming) == ""
+}
+
+fn reason(text: Str) -> Text {
+  _ = read(text) catch e { return e.reason }
+  "It was read."
+}
+
+test "a mistake is named, with its row" {
+  expect reason("").starts_with("The first row needs Station, Kind, Item, Seconds")
+  expect reason("Station,Kind,Item,Seconds,A,a") == "Two models are called a."
+  expect reason("Station,Kind,Item,Seconds,A, ") == "A model has no name."
+  expect reason("{header},Part,Bolt,5") == "Row 2 needs a station."
+  expect reason("{header}Door\nDrum,Tool,Bolt,5") == "Row 3 needs a kind: Fixture, Part or Setting."
+  expect reason("{header}Drum,Part,,5") == "Row 2 needs an item."
+  expect reason("{header}Drum,Part,Bolt,-5").starts_with("Row 2 needs a whole number of seconds")
+  expect reason("{header}Drum,Part,Bolt,5,1,5,2") == "Row 2 has more values than there are models."
+}
