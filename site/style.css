@@ -13,7 +13,8 @@
   --new: #4c9aff;
 }
 
-body { background: light-dark(#f3f5f9, #090d15); }
+html, body { background: light-dark(#f1f4f9, #090d15); }
+h1, h2, h3, h4, p { margin: 0; }
 
 main {
   box-sizing: border-box;
@@ -22,6 +23,35 @@ main {
   margin-inline: auto;
   padding: 1.5rem clamp(0.75rem, 3vw, 2rem) 3rem;
   overflow-wrap: anywhere;
+}
+
+.screen { display: grid; grid-template-columns: minmax(0, 1fr); gap: 1rem; align-content: start; }
+
+.screen-title {
+  display: flex;
+  flex-wrap: wrap;
+  justify-content: space-between;
+  align-items: center;
+  gap: 0.5rem 1.5rem;
+}
+
+.panel {
+  display: grid;
+  grid-template-columns: minmax(0, 1fr);
+  align-content: start;
+  gap: 0.9rem;
+  padding: 1.1rem 1.25rem;
+  border: 1px solid var(--border);
+  border-radius: 14px;
+  background: var(--card);
+}
+
+.nothing {
+  padding: 1.5rem;
+  border: 1px dashed var(--input);
+  border-radius: 14px;
+  text-align: center;
+  color: var(--muted-foreground);
 }
 
 .legend { display: flex; flex-wrap: wrap; gap: 0.25rem 1.25rem; font-size: 0.85rem; }

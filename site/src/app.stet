@@ -1,8 +1,9 @@
-import ./rules/changeover { Changeover }
-import ./rules/plan
-import ./rules/sample
-import ./views/conveyor { Conveyor }
+import widgets/dialog
+import widgets/tooltips
+import ./views/line_screen { LineScreen }
 
 view Page() {
-  <main><Conveyor run={Changeover(plan.derive(sample.washer_line()), 2)}/></main>
+  <main class="screen"><LineScreen/></main>
+  <dialog.ConfirmDialog/>
+  <tooltips.Tooltips/>
 }

@@ -37,7 +37,13 @@ pub fn Changeover.new(take plan: Plan, gap: Gap) -> Changeover {
 }
 
 // Why a step can't be ticked, or its tick can't be taken back.
-pub type Lock = not_in_plan | old_unit_to_come | new_unit_entered | not_fetched | already_fitted
+pub table Lock     | reason: Str {
+  not_in_plan      | "This isn't part of the changeover."
+  old_unit_to_come | "The last old unit hasn't left yet."
+  new_unit_entered | "A new unit has already entered."
+  not_fetched      | "Fetch it first."
+  already_fitted   | "It's already in place."
+}
 
 pub fn Changeover.lock(self, step: Step) -> Lock? {
   if not @plan.has_step(step) { return :not_in_plan }

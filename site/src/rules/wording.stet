@@ -1,4 +1,5 @@
-// How steps and times are put into words.
+// How steps, times and the state of the line are put into words.
+import ./changeover { Changeover }
 import ./plan { Change, Phase }
 import ./setups { Kind }
 
@@ -22,6 +23,32 @@ pub fn instruction(change: Change, phase: Phase) -> Instruction {
   values = [change.from, change.to].filter(value => not value.is_empty())
   action = verb(change.kind, not change.from.is_empty(), not change.to.is_empty())
   Instruction { title: "{action} {change.name}", detail: values.join(" → ") }
+}
+
+// Tells the supervisor what the next beat will do.
+pub fn prompt(run: Changeover) -> Instruction {
+  first_new = "The first {run.plan.incoming}"
+  if run.is_finished() {
+    return Instruction { title: "Changeover complete", detail: "{first_new} is off the line." }
+  }
+
+  if run.next_hold() is some(hold) {
+    return Instruction {
+      title: "{run.plan.stations[hold.station].name} has {hold.open.size.with_noun("step", "steps")} left",
+      detail: "{first_new} can't enter yet, so a beat now holds the line.",
+    }
+  }
+
+  entry = run.belt.next_entry()
+  detail = if entry < 0 {
+    "The next beat feeds in an empty slot behind the last {run.plan.outgoing}."
+  } else if run.plan.stations.get(entry) is some(station) {
+    "{first_new} enters {station.name} on the next beat."
+  } else {
+    "{first_new} rolls off the line on the next beat."
+  }
+
+  Instruction { title: "Clear to move", detail }
 }
 
 pub fn duration(seconds: Int) -> Text {

@@ -5,7 +5,7 @@ g { transition: opacity 0.4s 0.4s; }
 .missing { opacity: 0; }
 
 .frame { fill: color-mix(in srgb, var(--body) 18%, transparent); stroke: var(--body); stroke-width: 2.5; }
-.panel { fill: var(--body); }
+.casing { fill: var(--body); }
 .feet, .control { fill: var(--trim); }
 .seam { stroke: var(--trim); }
 .opening { fill: #0d1524; }

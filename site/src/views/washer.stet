@@ -6,7 +6,7 @@ pub view Washer(is_new: Bool, stage: Int) {
     <path class="feet" d="M8 74h9v4H8zM47 74h9v4h-9z"/>
     <rect class="frame" x="2" y="2" width="60" height="72" rx="6"/>
     <g class.missing={stage < 1}>
-      <rect class="panel" x="2" y="2" width="60" height="72" rx="6"/>
+      <rect class="casing" x="2" y="2" width="60" height="72" rx="6"/>
       <path class="seam" d="M2 18h60"/>
       <circle class="opening" cx="32" cy="46" r="18"/>
     </g>

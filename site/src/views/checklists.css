@@ -1,0 +1,42 @@
+.checklists { display: grid; grid-template-columns: 2fr 1fr; gap: 1.5rem; align-items: start; }
+section { display: grid; gap: 0.75rem; }
+h2 { font-size: 1rem; }
+h3 { font-size: 1.1rem; }
+
+article { gap: 0.25rem; padding: 0.9rem 1.1rem; }
+header { display: flex; justify-content: space-between; align-items: center; gap: 0.5rem; }
+.changing { border-left: 5px solid var(--empty); }
+.blocking { border-left: 5px solid var(--held); }
+.ready { border-left: 5px solid #2fb563; }
+
+.phases { display: grid; column-gap: 1.5rem; }
+.in-gap .phases { grid-template-columns: 2fr 3fr; }
+.phases > :only-child { grid-column: 1 / -1; }
+
+label {
+  display: flex;
+  align-items: center;
+  gap: 0.7rem;
+  width: auto;
+  margin-inline: -0.5rem;
+  padding: 0.4rem 0.5rem;
+  border-radius: 8px;
+  opacity: 1;
+}
+
+label:has(:enabled):hover { background: var(--muted); cursor: pointer; }
+input { flex: none; width: 1.35rem; height: 1.35rem; margin: 0; }
+.done, .waiting { color: var(--muted-foreground); }
+.done :global(.title) { text-decoration: line-through; }
+
+.locked {
+  display: flex;
+  align-items: center;
+  gap: 0.5rem;
+  margin-top: 0.25rem;
+  font-size: 0.85rem;
+  color: var(--muted-foreground);
+}
+
+@media (width < 64rem) { .checklists { grid-template-columns: 1fr; } }
+@media (width < 44rem) { .in-gap .phases { grid-template-columns: 1fr; } }

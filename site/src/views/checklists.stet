@@ -1,0 +1,92 @@
+// The steps to tick off, on a card for each station that the first new unit has yet to reach.
+import icons { Icon }
+import ../rules/changeover { Changeover }
+import ../rules/plan { Phase, Step }
+import ../rules/wording
+import ../state/floor
+import ./instruction { Instruction }
+
+pub view Checklists(run: Changeover) {
+  live stations = List.filled_by(run.plan.stations.size, at => at)
+  live in_gap = @stations.filter(at => run.belt.slot(at) == :empty)
+  live ahead =
+    @stations.filter(at => run.status(at) == :running_old and not run.open_steps(at).is_empty())
+
+  <div class="checklists">
+    <section class="in-gap">
+      <h2>"In the gap: change now"</h2>
+      if @in_gap.is_empty() { <p class="nothing">"No station is empty."</p> }
+      for station in @in_gap { <Card run={run} station={station}/> }
+    </section>
+    <section class="ahead">
+      <h2>"Ahead of the gap: fetch early"</h2>
+      if @ahead.is_empty() {
+        <p class="nothing">"Nothing changes further down the line."</p>
+      }
+      for station in @ahead { <Card run={run} station={station}/> }
+    </section>
+  </div>
+}
+
+fn in_moves(count: Int) -> Text { "in {count.with_noun("move", "moves")}" }
+
+view Card(run: Changeover, station: Size) {
+  planned = run.plan.stations.get(station) else return
+  status = run.status(station)
+
+  <article class="panel {status.name}">
+    <header>
+      <h3>{planned.name}</h3>
+      match status {
+        :running_old => <span class="badge">"Empty {in_moves(station + 1 - run.belt.moves)}"</span>
+        :changing => <span class="badge warning">
+          "New unit {in_moves(station + 1 - run.belt.next_entry())}"
+        </span>
+        :blocking => <span class="badge danger">"New unit waiting"</span>
+        :ready | :running_new => <span class="badge success">"Ready"</span>
+      }
+    </header>
+    if planned.changes.is_empty() { <p class="muted">"Both models use the same setup here."</p> }
+    <div class="phases">
+      for phase in Phase.all { <Steps run={run} station={station} phase={phase}/> }
+    </div>
+  </article>
+}
+
+view Steps(run: Changeover, station: Size, phase: Phase) {
+  steps = run.plan.steps_at(station, phase)
+
+  if steps.is_empty() { return }
+  <div>
+    if phase == :fit and run.status(station) == :running_old {
+      <p class="locked">
+        <Icon name={icons.lock}/>
+        "{steps.size.with_noun("change", "changes")} once the last old unit has left"
+      </p>
+    } else {
+      for step in steps key step.change { <StepBox run={run} step={step}/> }
+    }
+  </div>
+}
+
+view StepBox(run: Changeover, step: Step) {
+  change = run.plan.change(step)
+  words = wording.instruction(change, step.phase)
+  lock = run.lock(step)
+
+  <label
+    class.done={run.done.has(step)}
+    class.waiting={lock == :not_fetched}
+    data-tip={lock?.reason}
+  >
+    <input
+      type="checkbox"
+      aria-label="{words.title} at {run.plan.stations[step.station].name}"
+      aria-description={words.detail}
+      checked={run.done.has(step)}
+      disabled={lock is not none}
+      on.change={floor.record(if checked { :tick(step) } else { :untick(step) })}
+    />
+    <Instruction change={change} phase={step.phase}/>
+  </label>
+}

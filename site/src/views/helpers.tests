@@ -1,0 +1,17 @@
+import test_tabs { BrowserTab, css, open_tab }
+
+pub fn start() -> BrowserTab {
+  tab = open_tab("/")
+  tab.click("Start changeover")
+  tab
+}
+
+// Returns the beat, the beats held and the steps done.
+pub fn tally(tab: BrowserTab) -> List<Text> { tab.texts(css(".tally dd")) }
+
+pub fn ready_cabinet(tab: BrowserTab) {
+  for item in ["Base pallet nest", "Side panels"] {
+    tab.click("Fetch {item} at Cabinet")
+    tab.click("Swap {item} at Cabinet")
+  }
+}

@@ -1,0 +1,126 @@
+// The supervisor's screen.
+import icons { Icon }
+import widgets/dialog
+import ../rules/changeover { Changeover }
+import ../rules/wording
+import ../state/floor
+import ../state/planner
+import ./checklists { Checklists }
+import ./conveyor { Conveyor }
+
+pub view LineScreen() {
+  live shown = floor.active else planner.upcoming
+  live run = @shown.replay()
+
+  <header class="screen-title">
+    <h1>"{@run.plan.outgoing} → {@run.plan.incoming}"</h1>
+    if floor.active is not none { <Tally run={@run}/> }
+  </header>
+  if @run.plan.stations.is_empty() {
+    <p class="nothing">"This line has no stations yet. Add them under Setups."</p>
+    return
+  }
+  <Conveyor run={@run}/>
+  if floor.active is none {
+    <Briefing/>
+  } else {
+    <Controls run={@run} can_undo={not @shown.entries.is_empty()}/>
+    if not @run.is_finished() { <Checklists run={@run}/> }
+  }
+}
+
+view Tally(run: Changeover) {
+  total = run.plan.steps(:fetch).size + run.plan.steps(:fit).size
+  held = run.beats.size - run.belt.moves
+
+  <dl class="tally">
+    <div><dt>"Beat"</dt><dd>{run.beats.size}</dd></div>
+    <div><dt>"Held"</dt><dd class.danger={held > 0}>{held}</dd></div>
+    <div><dt>"Steps done"</dt><dd>"{run.done.size} of {total}"</dd></div>
+  </dl>
+}
+
+view Briefing() {
+  fetches = planner.work.steps(:fetch).size.with_noun("thing", "things")
+  changes = planner.work.steps(:fit).size.with_noun("change", "changes")
+
+  <section class="panel controls">
+    <div class="prompt">
+      <strong>"Ready to change over"</strong>
+      <p>
+        "Start early to fetch, and call the first beat as the last old unit leaves the first station."
+      </p>
+    </div>
+    <button
+      class="primary big"
+      on.click={
+        floor.start()
+        Window.focus("next-beat")
+      }
+    >
+      "Start changeover"
+    </button>
+  </section>
+  <ol class="briefing">
+    <li class="panel">
+      <h2><Icon name={icons.forklift}/>"{fetches} to fetch early"</h2>
+      <p>"Bring new fixtures and parts to the line while the old model is still running."</p>
+    </li>
+    <li class="panel">
+      <h2><Icon name={icons.wrench}/>"{changes} in the gap"</h2>
+      <p>
+        "Empty slots follow the last old unit. Tick off each station's changes as they pass it."
+      </p>
+    </li>
+    <li class="panel">
+      <h2><Icon name={icons.siren}/>"One beat at a time"</h2>
+      <p>"If the first new unit reaches a station that isn't ready, the whole line is held."</p>
+    </li>
+  </ol>
+}
+
+action abandon() {
+  skip if running
+
+  detail =
+    "It can't be resumed, and any station that's been changed will have to be put back by hand."
+  if await dialog.confirm(
+    "Abandon this changeover?",
+    detail: detail,
+    accept: "Abandon it",
+    is_destructive: true,
+  ) {
+    floor.close()
+  }
+}
+
+view Controls(run: Changeover, can_undo: Bool) {
+  words = wording.prompt(run)
+  will_hold = run.next_hold() is not none
+
+  <section class="panel controls">
+    <div class="prompt" role="status">
+      <strong class.danger={will_hold}>{words.title}</strong>
+      <p>{words.detail}</p>
+    </div>
+    if not run.is_finished() {
+      <button class="ghost" on.click={abandon()}>"Abandon"</button>
+    }
+    <button disabled={not can_undo} on.click={floor.undo()}>
+      <Icon name={icons.undo_2}/>"Undo"
+    </button>
+    if run.is_finished() {
+      <button on.click={floor.close()}>"Close changeover"</button>
+    } else {
+      <button
+        id="next-beat"
+        class="primary big"
+        class.holding={will_hold}
+        on.click={floor.record(:beat)}
+      >
+        <Icon name={if will_hold { icons.hand } else { icons.step_forward }}/>
+        if will_hold { "Hold a beat" } else { "Next beat" }
+      </button>
+    }
+  </section>
+}

@@ -1,0 +1,67 @@
+import test_tabs { css, open_tab }
+import ./helpers { ready_cabinet, start, tally }
+
+with test_tabs
+
+test "a fixture is fetched early, and changed only once its station is empty" {
+  tab = start()
+  expect not tab.is_visible("Swap Base pallet nest at Cabinet")
+  expect tab.texts(css(".ahead .badge"))[..2] == ["Empty in 1 move", "Empty in 2 moves"]
+  tab.click("Fetch Base pallet nest at Cabinet")
+  tab.click("Next beat")
+  expect tab.texts(css(".in-gap .badge")) == ["New unit in 2 moves"]
+  expect tab.is_disabled("Swap Side panels at Cabinet")
+  tab.click("Swap Base pallet nest at Cabinet")
+  expect tab.is_disabled("Fetch Base pallet nest at Cabinet")
+  expect tally(tab) == ["1", "0", "2 of 27"]
+}
+
+test "the first new unit waits outside a station until it's ready" {
+  tab = start()
+  for _ in 0..2 { tab.click("Next beat") }
+  tab.click("Hold a beat")
+  expect tab.texts(css(".prompt strong")) == ["Cabinet has 4 steps left"]
+  expect tab.texts(css(".unit"))[1..6] == ["First new", "Gap", "Gap", "Last old", "Old"]
+  expect tab.texts(css(".gantry.blocking strong")) == ["Cabinet"]
+  ready_cabinet(tab)
+  expect tab.texts(css(".gantry small"))[..3] == ["Ready", "2 steps left", "3 changes"]
+  tab.click("Next beat")
+  expect tab.texts(css(".unit"))[1..6] == ["New", "First new", "Gap", "Gap", "Last old"]
+  expect tab.texts(css(".in-gap h3")) == ["Suspension", "Drum"]
+  expect tally(tab) == ["4", "1", "4 of 27"]
+}
+
+test "taking back a tick closes the station again, and Undo takes back a beat" {
+  tab = start()
+  expect tab.is_disabled("Undo")
+  for _ in 0..2 { tab.click("Next beat") }
+  ready_cabinet(tab)
+  tab.click("Swap Side panels at Cabinet")
+  tab.click("Hold a beat")
+  expect tally(tab) == ["3", "1", "3 of 27"]
+  for _ in 0..2 { tab.click("Undo") }
+  expect tally(tab) == ["2", "0", "4 of 27"]
+}
+
+test "two tabs work on one changeover, which outlasts a reload" {
+  first = start()
+  second = open_tab("/")
+  first.click("Next beat")
+  second.click("Fetch Side panels at Cabinet")
+  first.click("Swap Side panels at Cabinet")
+  second.click("Next beat")
+  first.reload()
+  expect tally(first) == ["2", "0", "2 of 27"] and tally(second) == tally(first)
+}
+
+test "abandoning asks first" {
+  tab = start()
+  tab.click("Next beat")
+  tab.click("Abandon")
+  tab.click("Cancel")
+  expect tally(tab)[0] == "1"
+  tab.click("Abandon")
+  tab.click("Abandon it")
+  expect tab.texts(css(".briefing h2"))[..2]
+    == ["11 things to fetch early", "16 changes in the gap"]
+}
