@@ -5,6 +5,7 @@
 :root {
   --radius: 10px;
   --font-size: 15px;
+  --gutter: clamp(0.75rem, 3vw, 2rem);
 
   /* These mean the same in every drawing and chart. */
   --old: #c3ccd9;
@@ -16,16 +17,33 @@
 html, body { background: light-dark(#f1f4f9, #090d15); }
 h1, h2, h3, h4, p { margin: 0; }
 
+h2 { font-size: 1.15rem; }
+hgroup p { color: var(--muted-foreground); }
+
+.top-bar {
+  display: flex;
+  align-items: center;
+  gap: clamp(0.75rem, 4vw, 3rem);
+  padding-inline: calc(max(0px, 50% - 41rem) + var(--gutter));
+  border-bottom: 1px solid var(--border);
+  background: var(--card);
+}
+
+.top-bar strong { display: flex; align-items: center; gap: 0.4rem; font-size: 1.1rem; }
+.top-bar strong svg { width: 1.5rem; height: 1.5rem; color: var(--primary-text); }
+.top-bar [role="tablist"] { margin: 0; border: 0; box-shadow: none; }
+.top-bar [role="tab"] { min-height: 3.25rem; }
+
 main {
   box-sizing: border-box;
   width: 100%;
   max-width: 82rem;
   margin-inline: auto;
-  padding: 1.5rem clamp(0.75rem, 3vw, 2rem) 3rem;
+  padding: 1.25rem var(--gutter) 3rem;
   overflow-wrap: anywhere;
 }
 
-.screen { display: grid; grid-template-columns: minmax(0, 1fr); gap: 1rem; align-content: start; }
+.screen { display: grid; grid-template-columns: minmax(0, 1fr); gap: 1rem; margin: 0; padding: 0; }
 
 .screen-title {
   display: flex;
@@ -35,7 +53,10 @@ main {
   gap: 0.5rem 1.5rem;
 }
 
+.screen-title button:not(.ghost, .primary) { border: 1px solid var(--border); background: var(--card); }
+
 .panel {
+  --background: var(--card);
   display: grid;
   grid-template-columns: minmax(0, 1fr);
   align-content: start;
@@ -45,6 +66,8 @@ main {
   border-radius: 14px;
   background: var(--card);
 }
+
+.worksheet td { vertical-align: top; padding-block: 0.75rem; }
 
 .nothing {
   padding: 1.5rem;
@@ -74,4 +97,10 @@ main {
 
 @media (prefers-reduced-motion: reduce) {
   * { transition: none !important; animation: none !important; scroll-behavior: auto !important; }
+}
+
+@media print {
+  html, body { background: none; }
+  .top-bar, .screen-title :is(button, select) { display: none; }
+  .panel, tr { break-inside: avoid; }
 }

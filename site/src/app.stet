@@ -1,9 +1,34 @@
+import icons { Icon }
 import widgets/dialog
+import widgets/tabs
 import widgets/tooltips
+import ./state/screens { Screen }
 import ./views/line_screen { LineScreen }
+import ./views/plan_screen { PlanScreen }
 
 view Page() {
-  <main class="screen"><LineScreen/></main>
-  <dialog.ConfirmDialog/>
-  <tooltips.Tooltips/>
+  <div>
+    <header class="top-bar">
+      <strong><Icon name={icons.washing_machine}/>"Changeover"</strong>
+      <tabs.Tabs
+        id="screens"
+        aria-label="Screens"
+        items={Screen.all}
+        selected={screens.current}
+        on.select={screens.show(value)}
+      >
+        view label(screen) { {screen.label} }
+      </tabs.Tabs>
+    </header>
+    <main>
+      <tabs.Panel id="screens" class="screen">
+        match screens.current {
+          :plan => <PlanScreen/>
+          :line => <LineScreen/>
+        }
+      </tabs.Panel>
+    </main>
+    <dialog.ConfirmDialog/>
+    <tooltips.Tooltips/>
+  </div>
 }

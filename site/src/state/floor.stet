@@ -9,6 +9,9 @@ live store = storage.slot("logbook", Logbook {}, area: :unsent)
 pub live book = @store.value
 pub live active: Journal? = @book.open?.journal
 
+pub live is_plan_outdated = @book.open is some(open)
+  and (open.journal.plan != planner.work or open.journal.pacing != planner.pacing)
+
 pub fn start() {
   (upcoming, now) = (planner.upcoming, Clock.now())
   @store.change(saved => saved.start(upcoming, now))

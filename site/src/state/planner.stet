@@ -1,7 +1,8 @@
 // The planner's work, which is saved in the browser.
 import json { Json }
 import storage
-import ../rules/journal { Journal, Pacing }
+import ../rules/belt { Gap }
+import ../rules/journal { BeatSeconds, Journal, Pacing }
 import ../rules/plan
 import ../rules/sample
 import ../rules/setups { Setups }
@@ -20,3 +21,9 @@ pub live work = plan.derive(@line)
 
 // This is the changeover that would begin if it were started now.
 pub live upcoming = Journal { plan: @work, pacing: @pacing }
+
+pub fn set_gap(gap: Gap) { @store.change(draft => draft.pacing.gap = gap) }
+
+pub fn set_beat_seconds(seconds: BeatSeconds) {
+  @store.change(draft => draft.pacing.beat_seconds = seconds)
+}

@@ -1,5 +1,11 @@
 import test_tabs { BrowserTab, css, open_tab }
 
+pub fn open_screen(name: Str) -> BrowserTab {
+  tab = open_tab("/")
+  tab.click(name)
+  tab
+}
+
 pub fn start() -> BrowserTab {
   tab = open_tab("/")
   tab.click("Start changeover")
