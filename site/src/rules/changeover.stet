@@ -27,6 +27,8 @@ pub type Changeover {
   claim every step in @done {
     if @plan.has_step(fetching(step)) { @done.has(fetching(step)) }
   }
+  // In every beat, the line either moved or was held.
+  claim @beats.size == @belt.moves + @beats.count(beat => beat.hold is not none)
 
 fn fetching(step: Step) -> Step { Step { ..step, phase: :fetch } }
 
@@ -128,6 +130,12 @@ pub fn Changeover.advance(edit self) -> Bool {
   if hold is none { @belt.move() }
   @beats.push(Beat { moves: @belt.moves, hold })
   true
+}
+
+pub fn Changeover.beats_held(self) -> Int {
+  claim result == @beats.count(beat => beat.hold is not none)
+
+  @beats.size - @belt.moves
 }
 
 pub type Status = running_old | changing | blocking | ready | running_new

@@ -31,7 +31,7 @@ pub view LineScreen() {
 
 view Tally(run: Changeover) {
   total = run.plan.steps(:fetch).size + run.plan.steps(:fit).size
-  held = run.beats.size - run.belt.moves
+  held = run.beats_held()
 
   <dl class="tally">
     <div><dt>"Beat"</dt><dd>{run.beats.size}</dd></div>
