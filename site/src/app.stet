@@ -5,6 +5,7 @@ import widgets/tooltips
 import ./state/screens { Screen }
 import ./views/line_screen { LineScreen }
 import ./views/plan_screen { PlanScreen }
+import ./views/report_screen { ReportScreen }
 
 view Page() {
   <div>
@@ -25,6 +26,7 @@ view Page() {
         match screens.current {
           :plan => <PlanScreen/>
           :line => <LineScreen/>
+          :report => <ReportScreen/>
         }
       </tabs.Panel>
     </main>

@@ -25,3 +25,8 @@ pub fn Logbook.close(edit self) {
   if record.journal.entries.has(:beat) { @closed.insert(0, record) }
   @closed.truncate(most_kept)
 }
+
+// Returns every changeover, with the newest first.
+pub fn Logbook.records(self) -> List<Record> {
+  if @open is some(record) { [record] + @closed } else { @closed }
+}

@@ -83,6 +83,8 @@ pub fn Change.needs_fetching(self) -> Bool { @kind != :setting and not @to.is_em
 
 pub fn StationPlan.seconds(self) -> Int { @changes.sum(change => change.seconds) }
 
+pub fn Plan.title(self) -> Text { "{@outgoing} → {@incoming}" }
+
 pub fn Plan.has_step(self, step: Step) -> Bool {
   step.station < @stations.size
     and step.change < @stations[step.station].changes.size

@@ -93,7 +93,7 @@ pub fn Report.headline(self) -> Text {
   "{names.join(" and ")} held up the line{if names.size < culprits.size { " longest" } else { "" }}"
 }
 
-fn Delay.text(self) -> Text {
+pub fn Delay.text(self) -> Text {
   "{wording.instruction(@change, @step.phase).title} ({wording.beats(@beats)})"
 }
 

@@ -5,6 +5,7 @@ import storage
 pub table Screen | label: Str {
   plan           | "Plan"
   line           | "Line"
+  report         | "Report"
 }
 
 pub Screen is Json

@@ -5,6 +5,7 @@ import ../rules/changeover { Changeover }
 import ../rules/wording
 import ../state/floor
 import ../state/planner
+import ../state/screens
 import ./checklists { Checklists }
 import ./conveyor { Conveyor }
 
@@ -13,7 +14,7 @@ pub view LineScreen() {
   live run = @shown.replay()
 
   <header class="screen-title">
-    <h1>"{@run.plan.outgoing} → {@run.plan.incoming}"</h1>
+    <h1>{@run.plan.title()}</h1>
     if floor.active is not none { <Tally run={@run}/> }
   </header>
   if @run.plan.stations.is_empty() {
@@ -111,6 +112,7 @@ view Controls(run: Changeover, can_undo: Bool) {
     </button>
     if run.is_finished() {
       <button on.click={floor.close()}>"Close changeover"</button>
+      <button class="primary big" on.click={screens.show(:report)}>"See the report"</button>
     } else {
       <button
         id="next-beat"

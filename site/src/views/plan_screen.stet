@@ -17,7 +17,7 @@ pub view PlanScreen() {
 
   <header class="screen-title">
     <hgroup>
-      <h1>"Plan for {planner.work.outgoing} → {planner.work.incoming}"</h1>
+      <h1>"Plan for {planner.work.title()}"</h1>
       <p>
         "The models differ in {@change_count} of {@item_count.with_noun("item", "items")}. Only those make steps."
       </p>

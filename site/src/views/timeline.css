@@ -1,0 +1,18 @@
+.timeline {
+  display: grid;
+  grid-template-columns: fit-content(30%) minmax(0, 1fr);
+  gap: 3px 1rem;
+  align-items: center;
+  print-color-adjust: exact;
+}
+
+.culprit { font-weight: 650; }
+.lane, .axis { display: grid; grid-template-columns: repeat(var(--beats), minmax(0, 1fr)); }
+.axis { justify-items: center; white-space: nowrap; }
+
+.lane span {
+  grid-column: span var(--span);
+  height: 1.6rem;
+  background: linear-gradient(to left, transparent min(3px, 12%), var(--key) 0);
+  background-size: calc(100% / var(--span)) 100%;
+}

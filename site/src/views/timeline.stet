@@ -1,0 +1,48 @@
+// A row for each station and a column for each beat, so that the gap shows as a staircase.
+import ../rules/report { Report, StationReport }
+import ../rules/wording
+
+const most_axis_labels = 12
+
+pub view Timeline(figures: Report) {
+  label_every = max(1, figures.beats.ceil_div(most_axis_labels))
+
+  <section class="panel">
+    <header class="screen-title">
+      <h2>"The gap, beat by beat"</h2>
+      <div class="legend">
+        <span class="key-old">"Old model"</span>
+        <span class="key-gap">"Empty"</span>
+        <span class="key-held">"Holding up the line"</span>
+        <span class="key-new">"New model"</span>
+      </div>
+    </header>
+    <div class="timeline" style.--beats={max(1, figures.beats)}>
+      for station in figures.stations { <Lane station={station}/> }
+      <small class="muted">"Beat"</small>
+      <div class="axis" aria-hidden="true">
+        for count in 1..=figures.beats / label_every {
+          <small class="muted" style.grid-column={count * label_every}>{count * label_every}</small>
+        }
+      </div>
+    </div>
+  </section>
+}
+
+view Lane(station: StationReport) {
+  <span class.culprit={station.spans.holding > 0}>{station.name}</span>
+  <div class="lane">
+    <Span color="key-old" label="Old model" beats={station.spans.running_old}/>
+    <Span color="key-gap" label="Empty" beats={station.spans.empty}/>
+    <Span color="key-held" label="Holding up the line" beats={station.spans.holding}/>
+    <Span color="key-new" label="New model" beats={station.spans.running_new}/>
+  </div>
+}
+
+view Span(color: Literal, label: Str, beats: Int) {
+  if beats == 0 { return }
+
+  words = "{label} for {wording.beats(beats)}"
+
+  <span class={color} style.--span={beats} role="img" aria-label={words} data-tip={words}></span>
+}
