@@ -14,7 +14,12 @@ pub view LineScreen() {
   live run = @shown.replay()
 
   <header class="screen-title">
-    <h1>{@run.plan.title()}</h1>
+    <div class="row">
+      <h1>{@run.plan.title()}</h1>
+      if floor.rehearsal is not none {
+        <span class="badge primary">"Rehearsal: nothing is saved"</span>
+      }
+    </div>
     if floor.active is not none { <Tally run={@run}/> }
   </header>
   if @run.plan.stations.is_empty() {
@@ -52,6 +57,9 @@ view Briefing() {
         "Start early to fetch, and call the first beat as the last old unit leaves the first station."
       </p>
     </div>
+    <button class="big" on.click={floor.rehearse()}>
+      <Icon name={icons.play}/>"Watch a rehearsal"
+    </button>
     <button
       class="primary big"
       on.click={
@@ -97,32 +105,56 @@ action abandon() {
 
 view Controls(run: Changeover, can_undo: Bool) {
   words = wording.prompt(run)
-  will_hold = run.next_hold() is not none
 
   <section class="panel controls">
     <div class="prompt" role="status">
-      <strong class.danger={will_hold}>{words.title}</strong>
+      <strong class.danger={run.next_hold() is not none}>{words.title}</strong>
       <p>{words.detail}</p>
     </div>
-    if not run.is_finished() {
+    if floor.rehearsal is not none {
+      <button class="ghost" on.click={floor.end_rehearsal()}>"End rehearsal"</button>
+      if not run.is_finished() { <CrewButton/> }
+    } else if run.is_finished() {
+      <button class="ghost" on.click={floor.close()}>"Close changeover"</button>
+    } else {
       <button class="ghost" on.click={abandon()}>"Abandon"</button>
     }
     <button disabled={not can_undo} on.click={floor.undo()}>
       <Icon name={icons.undo_2}/>"Undo"
     </button>
     if run.is_finished() {
-      <button on.click={floor.close()}>"Close changeover"</button>
-      <button class="primary big" on.click={screens.show(:report)}>"See the report"</button>
-    } else {
-      <button
-        id="next-beat"
-        class="primary big"
-        class.holding={will_hold}
-        on.click={floor.record(:beat)}
-      >
-        <Icon name={if will_hold { icons.hand } else { icons.step_forward }}/>
-        if will_hold { "Hold a beat" } else { "Next beat" }
+      <button class="primary big" autofocus on.click={screens.show(:report)}>
+        "See the report"
       </button>
+    } else {
+      <BeatButton run={run}/>
     }
   </section>
+}
+
+view CrewButton() {
+  <button on.click={floor.toggle_crew()}>
+    if floor.is_crew_working {
+      <Icon name={icons.pause}/>"Pause"
+    } else {
+      <Icon name={icons.play}/>"Play"
+    }
+  </button>
+}
+
+view BeatButton(run: Changeover) {
+  live will_hold = run.next_hold() is not none
+
+  <button
+    id="next-beat"
+    class="primary big"
+    class.holding={@will_hold}
+    on.click={floor.record(:beat)}
+  >
+    if @will_hold {
+      <Icon name={icons.hand}/>"Hold a beat"
+    } else {
+      <Icon name={icons.step_forward}/>"Next beat"
+    }
+  </button>
 }

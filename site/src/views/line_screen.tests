@@ -1,4 +1,4 @@
-import test_tabs { css, open_tab }
+import test_tabs { css, open_tab, wait }
 import ./helpers { ready_cabinet, start, tally }
 
 with test_tabs
@@ -64,4 +64,32 @@ test "abandoning asks first" {
   tab.click("Abandon it")
   expect tab.texts(css(".briefing h2"))[..2]
     == ["11 things to fetch early", "16 changes in the gap"]
+}
+
+test "a double click on Start doesn't move the line" {
+  tab = open_tab("/")
+  tab.double_click("Start changeover")
+  expect tally(tab)[0] == "0"
+}
+
+test "a rehearsal plays out as the plan forecast, and leaves no report behind" {
+  tab = open_tab("/")
+  tab.click("Watch a rehearsal")
+  wait(1m)
+  expect tally(tab) == ["17", "6", "27 of 27"]
+  tab.click("See the report")
+  expect tab.texts(css("tbody strong")) == ["Drum", "3", "Door", "2", "Final test", "1"]
+  for button in ["Line", "End rehearsal", "Report"] { tab.click(button) }
+  expect tab.has_text(css(".nothing"), "Start a changeover")
+}
+
+test "calling a beat by hand takes over a rehearsal, until it's played again" {
+  tab = open_tab("/")
+  tab.click("Watch a rehearsal")
+  tab.click("Next beat")
+  wait(1m)
+  expect tally(tab) == ["1", "0", "0 of 27"]
+  tab.click("Play")
+  wait(1m)
+  expect tab.is_visible("Changeover complete")
 }

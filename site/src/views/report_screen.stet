@@ -17,7 +17,9 @@ pub view ReportScreen() {
   live records = floor.book.records()
   live record = @records.first_where(it => it.number == @chosen) else @records.first()
 
-  if @record is some(record) {
+  if floor.rehearsal is some(practice) {
+    <ReportOn log={practice} caption="Rehearsal"/>
+  } else if @record is some(record) {
     <ReportOn log={record.journal} caption={describe(record)}>
       if @records.size > 1 {
         <select aria-label="Changeover" value={record.number} on.change={@chosen = value}>
