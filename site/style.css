@@ -56,7 +56,6 @@ main {
 .screen-title button:not(.ghost, .primary) { border: 1px solid var(--border); background: var(--card); }
 
 .panel {
-  --background: var(--card);
   display: grid;
   grid-template-columns: minmax(0, 1fr);
   align-content: start;
@@ -67,6 +66,8 @@ main {
   background: var(--card);
 }
 
+.panel tr { --row-background: var(--card); }
+.panel th { background: var(--card); }
 .worksheet td { vertical-align: top; padding-block: 0.75rem; }
 
 .nothing {

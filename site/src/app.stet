@@ -1,11 +1,13 @@
 import icons { Icon }
 import widgets/dialog
 import widgets/tabs
+import widgets/toasts
 import widgets/tooltips
 import ./state/screens { Screen }
 import ./views/line_screen { LineScreen }
 import ./views/plan_screen { PlanScreen }
 import ./views/report_screen { ReportScreen }
+import ./views/setups_screen { SetupsScreen }
 
 view Page() {
   <div>
@@ -24,6 +26,7 @@ view Page() {
     <main>
       <tabs.Panel id="screens" class="screen">
         match screens.current {
+          :setups => <SetupsScreen/>
           :plan => <PlanScreen/>
           :line => <LineScreen/>
           :report => <ReportScreen/>
@@ -31,6 +34,7 @@ view Page() {
       </tabs.Panel>
     </main>
     <dialog.ConfirmDialog/>
+    <toasts.ToastList/>
     <tooltips.Tooltips/>
   </div>
 }

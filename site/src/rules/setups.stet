@@ -122,6 +122,12 @@ pub fn Setups.station(self, id: Int) -> edit Station? {
   @stations.first_where(station => station.id == id)
 }
 
+pub fn Setups.rename_station(edit self, id: Int, name: Name) {
+  if edit @station(id) is some(station) { station.name = name }
+}
+
+pub fn Setups.remove_station(edit self, id: Int) { @stations.retain(station => station.id != id) }
+
 pub fn Setups.add_item(
   edit self,
   station_id: Int,
@@ -143,4 +149,22 @@ pub fn Setups.change_item(edit self, id: Int, change: fn(edit Item)) {
 
 pub fn Setups.remove_item(edit self, id: Int) {
   for edit station in @stations { station.items.retain(item => item.id != id) }
+}
+
+fn first_repeat(names: [Name]) -> Name? {
+  var seen = Set<Text>()
+  for name in names {
+    if not seen.add(unicode.name_key(name)) { return name }
+  }
+
+  none
+}
+
+// Finds a name that two models, two stations or two of a station's items share. That would leave
+// the crew unsure which one a step means.
+pub fn Setups.repeated_name(self) -> Name? {
+  var groups = @stations.map(station => station.items.map(item => item.name))
+  groups.push(@stations.map(station => station.name))
+  groups.push(@models().map(model => model.name))
+  groups.filter_map(names => first_repeat(names)).first()
 }

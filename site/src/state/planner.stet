@@ -1,11 +1,13 @@
 // The planner's work, which is saved in the browser.
 import json { Json }
 import storage
+import extra/undo
+import widgets/toasts
 import ../rules/belt { Gap }
 import ../rules/journal { BeatSeconds, Journal, Pacing }
 import ../rules/plan
 import ../rules/sample
-import ../rules/setups { Setups }
+import ../rules/setups { Item, Name, Setups, Station }
 
 data Draft is Json { setups: Setups, pacing: Pacing }
 
@@ -13,11 +15,19 @@ fn first_draft() -> Draft {
   Draft { setups: sample.washer_line(), pacing: Pacing { gap: 2, beat_seconds: 60 } }
 }
 
-live store = storage.slot("draft", first_draft(), area: :unsent)
+pub var history = undo.History<Setups>.new(max_steps: 200)
+var open_station_id: Int? = none
+
+// After another tab's edit, an Undo here would erase that tab's work.
+live store =
+  storage.slot("draft", first_draft(), area: :unsent, on.outside_change: @history.clear())
 
 pub live line = @store.value.setups
 pub live pacing = @store.value.pacing
 pub live work = plan.derive(@line)
+
+pub live open_station: Station? =
+  @line.stations.first_where(it => it.id == @open_station_id) else @line.stations.first()
 
 // This is the changeover that would begin if it were started now.
 pub live upcoming = Journal { plan: @work, pacing: @pacing }
@@ -26,4 +36,48 @@ pub fn set_gap(gap: Gap) { @store.change(draft => draft.pacing.gap = gap) }
 
 pub fn set_beat_seconds(seconds: BeatSeconds) {
   @store.change(draft => draft.pacing.beat_seconds = seconds)
+}
+
+fn save(edited: Setups) { @store.change(draft => draft.setups = edited) }
+
+// Makes one edit that can be undone. Returns false, and says why, if it would repeat a name.
+pub fn change(make_change: fn(edit Setups)) -> ignorable Bool {
+  @store.read_again()
+  var edited = copy @line
+  make_change(edit edited)
+  if edited.repeated_name() is some(name) {
+    toasts.show("The name {name} is already in use.", kind: :warning)
+    return false
+  }
+
+  if edited != @line {
+    @history.record(@line)
+    save(edited)
+  }
+
+  true
+}
+
+pub fn change_item(id: Int, make_change: fn(edit Item)) {
+  change(edited => edited.change_item(id, make_change))
+}
+
+pub fn undo_edit() {
+  var edited = copy @line
+  if @history.undo(edit edited) { save(edited) }
+}
+
+pub fn redo_edit() {
+  var edited = copy @line
+  if @history.redo(edit edited) { save(edited) }
+}
+
+pub fn open(station_id: Int) {
+  @open_station_id = station_id
+  Window.scroll_into_view("station-editor")
+}
+
+pub fn add_station(name: Name) {
+  was_added = change(edited => _ = edited.add_station(name))
+  if was_added and @line.stations.last() is some(station) { open(station.id) }
 }

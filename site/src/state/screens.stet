@@ -3,6 +3,7 @@ import json { Json }
 import storage
 
 pub table Screen | label: Str {
+  setups         | "Setups"
   plan           | "Plan"
   line           | "Line"
   report         | "Report"

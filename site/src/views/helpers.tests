@@ -21,3 +21,13 @@ pub fn ready_cabinet(tab: BrowserTab) {
     tab.click("Swap {item} at Cabinet")
   }
 }
+
+pub fn enter(tab: BrowserTab, field: Str, text: Str) {
+  tab.type(field, text)
+  tab.press("enter")
+}
+
+pub fn planned_changes(tab: BrowserTab) -> List<Text> {
+  tab.click("Plan")
+  tab.texts(css(".fit .words"))
+}

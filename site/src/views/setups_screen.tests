@@ -1,0 +1,85 @@
+import test_tabs { css, open_tab }
+import ./helpers { enter, open_screen, planned_changes, start }
+
+with test_tabs
+
+test "an item makes steps only while its values differ" {
+  tab = open_screen("Setups")
+  expect tab.count(css(".differs")) == 4
+  enter(tab, "Base pallet nest for Cascade 9 kg", " PN-540 ")
+  expect tab.count(css(".differs")) == 2
+  expect tab.texts(css(".station small"))[..5]
+    == ["1 differs", "1 differs", "3 differ", "2 differ", "same"]
+  enter(tab, "Side panels for Cascade 9 kg", "")
+
+  // This one is left without pressing Enter.
+  tab.type("Clinch force for Cascade 9 kg", "35 kN")
+  expect planned_changes(tab)[..2]
+    == ["Clear out Side panels 540 mm white", "Set Clinch force 32 kN → 35 kN"]
+}
+
+test "an item's name, kind and time all reach the plan" {
+  tab = open_screen("Setups")
+  enter(tab, "Name of Base pallet nest", "Nest")
+  tab.type("Kind of Nest", "Setting")
+  enter(tab, "Seconds to change Nest", "600")
+  tab.click("Remove Side panels")
+  expect planned_changes(tab)[0] == "Set Nest PN-540 → PN-600"
+  expect tab.texts(css(".time small"))[0] == "10 min of work"
+}
+
+test "a new station and its item outlast a reload" {
+  tab = open_screen("Setups")
+  enter(tab, "New station", "Packing")
+  expect tab.is_disabled("Add item")
+  tab.type("New item", "Carton guide")
+  tab.type("Cascade 9 kg", "CG-6")
+  tab.click("Add item")
+  expect tab.value("New item") == "" and tab.is_focused("New item")
+  tab.reload()
+  expect planned_changes(tab).last() == "Mount Carton guide CG-6"
+}
+
+test "a blank or repeated name is turned down" {
+  tab = open_screen("Setups")
+  enter(tab, "Station name", " ")
+  expect tab.is_visible("A name can't be blank.")
+  enter(tab, "Station name", "DRUM")
+  expect tab.value("Station name") == "Cabinet"
+  enter(tab, "New station", "door")
+  expect tab.value("New station") == "door"
+  enter(tab, "New item", "Side panels")
+  expect tab.is_visible("The name Side panels is already in use.") and tab.is_disabled("Undo")
+}
+
+test "a half-filled item doesn't follow the planner to another station" {
+  tab = open_screen("Setups")
+  tab.type("New item", "Clamp")
+  tab.click("Edit Drum")
+  expect tab.value("New item") == "" and tab.value("Station name") == "Drum"
+}
+
+test "a station can be moved down the line" {
+  tab = open_screen("Setups")
+  tab.focus("Move Cabinet")
+  for key in ["space", "down", "space"] { tab.press(key) }
+  tab.click("Line")
+  expect tab.texts(css(".gantry strong"))[..3] == ["Suspension", "Cabinet", "Drum"]
+}
+
+test "a removal can be undone and redone, but Undo never erases another tab's work" {
+  tab = open_screen("Setups")
+  tab.click("Remove station")
+  tab.click("Undo")
+  expect tab.value("Station name") == "Cabinet"
+  tab.click("Redo")
+  expect tab.value("Station name") == "Suspension"
+  enter(open_screen("Setups"), "Station name", "Springs")
+  expect tab.value("Station name") == "Springs" and tab.is_disabled("Undo")
+}
+
+test "editing the setups leaves a changeover that's under way alone" {
+  tab = start()
+  for button in ["Setups", "Remove station", "Line"] { tab.click(button) }
+  expect tab.texts(css(".gantry strong"))[0] == "Cabinet"
+}
