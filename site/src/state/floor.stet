@@ -38,7 +38,11 @@ pub fn undo() {
   @store.change(saved => if edit saved.open is some(open) { open.journal.undo() })
 }
 
-pub fn close() { @store.change(saved => saved.close()) }
+pub fn close() {
+  run = (@book.open else return).journal.replay()
+  @store.change(saved => saved.close())
+  if run.is_finished() { planner.start_next_from(run.plan.incoming) }
+}
 
 pub fn rehearse() {
   @rehearsal = planner.upcoming

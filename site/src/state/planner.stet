@@ -81,3 +81,10 @@ pub fn add_station(name: Name) {
   was_added = change(edited => _ = edited.add_station(name))
   if was_added and @line.stations.last() is some(station) { open(station.id) }
 }
+
+// Once a changeover is complete, its new model is the one that the next has to change from.
+pub fn start_next_from(model_name: Str) {
+  id = @line.models().first_where(model => model.name == model_name)?.id else return
+  change(edited => edited.choose_outgoing(id))
+  toasts.show("The line now builds {model_name}, so the next changeover starts from that.")
+}

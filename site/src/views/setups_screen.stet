@@ -4,6 +4,7 @@ import extra/sortable { Sortable }
 import ../rules/plan
 import ../rules/setups { Station }
 import ../state/planner
+import ./models { ModelBar }
 import ./name_field { AddByName }
 import ./station_editor { StationEditor }
 
@@ -24,6 +25,7 @@ pub view SetupsScreen() {
       </button>
     </div>
   </header>
+  <ModelBar/>
   <div class="editor">
     <StationList/>
     if planner.open_station is some(station) {

@@ -28,7 +28,8 @@ pub view StationEditor(station: Station) {
     <small class="muted">
       "Values that differ are highlighted. Leave one blank if that model doesn't use the item. Seconds are how long the change takes."
     </small>
-    <NewItem station_id={station.id}/>
+    // The form starts over for another pair of models, so that a value can't change columns.
+    <NewItem key={(planner.line.outgoing.id, planner.line.incoming.id)} station_id={station.id}/>
   </section>
 }
 
