@@ -39,6 +39,10 @@ pub fn read(text: Str) -> Setups {
     }
   }
 
+  if line.repeated_name() is some(name) {
+    fail Unreadable { reason: "A station lists {name} twice." }
+  }
+
   line
 }
 

@@ -29,6 +29,7 @@ test "a mistake is named, with its row" {
   expect reason("").starts_with("The first row needs Station, Kind, Item, Seconds")
   expect reason("Station,Kind,Item,Seconds,A,a") == "Two models are called a."
   expect reason("Station,Kind,Item,Seconds,A, ") == "A model has no name."
+  expect reason("{header}Drum,Part,Bolt,5\nDrum,Part,Bolt,6") == "A station lists Bolt twice."
   expect reason("{header},Part,Bolt,5") == "Row 2 needs a station."
   expect reason("{header}Door\nDrum,Tool,Bolt,5") == "Row 3 needs a kind: Fixture, Part or Setting."
   expect reason("{header}Drum,Part,,5") == "Row 2 needs an item."

@@ -6,6 +6,7 @@ import ../rules/setups { Station }
 import ../state/planner
 import ./models { ModelBar }
 import ./name_field { AddByName }
+import ./setups_files { FileButtons }
 import ./station_editor { StationEditor }
 
 pub view SetupsScreen() {
@@ -23,6 +24,7 @@ pub view SetupsScreen() {
       <button disabled={not planner.history.can_redo()} on.click={planner.redo_edit()}>
         <Icon name={icons.redo_2}/>"Redo"
       </button>
+      <FileButtons/>
     </div>
   </header>
   <ModelBar/>
