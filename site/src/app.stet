@@ -3,6 +3,7 @@ import widgets/dialog
 import widgets/tabs
 import widgets/toasts
 import widgets/tooltips
+import ./state/keys
 import ./state/screens { Screen }
 import ./views/line_screen { LineScreen }
 import ./views/plan_screen { PlanScreen }
@@ -10,7 +11,7 @@ import ./views/report_screen { ReportScreen }
 import ./views/setups_screen { SetupsScreen }
 
 view Page() {
-  <div>
+  <div on.keydown={keys.press(event)}>
     <header class="top-bar">
       <strong><Icon name={icons.washing_machine}/>"Changeover"</strong>
       <tabs.Tabs

@@ -1,4 +1,5 @@
 import test_tabs { css, open_tab }
+import ./views/helpers { start, tally }
 
 with test_tabs
 
@@ -8,4 +9,18 @@ test "the first visit shows the sample line, and how much changes at each statio
     == ["Cabinet", "Suspension", "Drum", "Motor", "Plumbing", "Door", "Controls", "Final test"]
   expect tab.texts(css(".gantry small")).join(", ")
     == "2 changes, 1 change, 3 changes, 2 changes, No changes, 3 changes, 3 changes, 2 changes"
+}
+
+test "N calls one beat however long it's held, and each screen has its own Undo" {
+  tab = start()
+  tab.key_down("n")
+  tab.key_repeat("n")
+  tab.key_up("n")
+  for button in ["Setups", "Remove station"] { tab.click(button) }
+  for key in ["n", "ctrl+z"] { tab.press(key) }
+  expect tab.count(css(".station")) == 8
+  tab.click("Line")
+  expect tally(tab)[0] == "1"
+  tab.press("ctrl+z")
+  expect tally(tab)[0] == "0"
 }

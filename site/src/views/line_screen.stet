@@ -147,6 +147,8 @@ view BeatButton(run: Changeover) {
 
   <button
     id="next-beat"
+    data-tip="Call a beat"
+    data-tip-keys="N"
     class="primary big"
     class.holding={@will_hold}
     on.click={floor.record(:beat)}
