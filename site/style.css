@@ -70,6 +70,14 @@ main {
 .panel th { background: var(--card); }
 .worksheet td { vertical-align: top; padding-block: 0.75rem; }
 
+/* On a phone each row is a card, in which a list of steps needs the whole width. */
+@media (width < 44rem) {
+  .worksheet td { padding-block: 0.2rem; }
+  .worksheet td.wrap { grid-column: 1 / -1; flex-basis: 100%; }
+}
+
+@media (width < 24rem) { .top-bar strong { font-size: 0; } }
+
 .nothing {
   padding: 1.5rem;
   border: 1px dashed var(--input);

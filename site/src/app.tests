@@ -1,4 +1,4 @@
-import test_tabs { css, open_tab }
+import test_tabs { css, open_tab, wait }
 import ./views/helpers { start, tally }
 
 with test_tabs
@@ -23,4 +23,18 @@ test "N calls one beat however long it's held, and each screen has its own Undo"
   expect tally(tab)[0] == "1"
   tab.press("ctrl+z")
   expect tally(tab)[0] == "0"
+}
+
+test "every screen fits a phone, where the line scrolls to follow the gap" {
+  set_time_limit(120s)
+  tab = open_tab("/")
+  tab.set_reduced_motion(true)
+  tab.resize(360, 740)
+  tab.click("Watch a rehearsal")
+  wait(20s)
+  expect 0.0 <= tab.bounding_box(css(".first-new")).x < 100.0
+  for screen in ["Line", "Report", "Plan", "Setups"] {
+    tab.click(screen)
+    expect not tab.overflows_horizontally(css("html"))
+  }
 }

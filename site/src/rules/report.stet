@@ -98,7 +98,7 @@ pub fn Delay.text(self) -> Text {
 }
 
 pub fn Report.to_csv(self) -> Text {
-  var rows: List<List<Text>> = [["Station", "Beats held", "Beats forecast", "Waiting for"]]
+  var rows: List<List<Text>> = [["Station", "Beats held", "Beats forecast", "Steps still open"]]
   for station in @stations {
     delays = station.delays.map(delay => delay.text()).join("; ")
     rows.push([station.name, "{station.spans.holding}", "{station.expected}", delays])

@@ -34,7 +34,7 @@ p { color: var(--muted-foreground); }
 .briefing :global(svg) { color: var(--primary-text); }
 
 @media (width < 44rem) {
-  .big { flex: 1; min-width: 8rem; }
+  .big { flex: 1 0 auto; min-width: 8.5rem; }
 
   /* The words change at each beat, and the button mustn't move from under a thumb. */
   .prompt { flex-basis: 100%; min-height: 4.6rem; }

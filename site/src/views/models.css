@@ -3,3 +3,10 @@ label { display: flex; align-items: center; gap: 0.75rem; min-width: 0; white-sp
 select { width: 12rem; min-width: 0; font-weight: 600; }
 .manage { margin-left: auto; }
 .model-row { display: grid; grid-template-columns: minmax(0, 1fr) auto; gap: 0.5rem; }
+
+@media (width < 44rem) {
+  label { flex: 1 1 35%; flex-direction: column; align-items: stretch; gap: 0.25rem; }
+  select { width: 100%; }
+  .model-bar .icon { align-self: end; }
+  .manage { flex-basis: 100%; }
+}

@@ -47,10 +47,10 @@ view Worksheet() {
   })
 
   live columns = [
-    data_table.column("name", "Station", sortable: false, width: 180, cell_class: "wrap"),
+    data_table.column("name", "Station", sortable: false, width: 145, cell_class: "wrap"),
     data_table.column("fetch", "Fetch early", cell_class: "wrap", has_data: false),
     data_table.column("fit", "Needs the station empty", cell_class: "wrap", has_data: false),
-    data_table.column("time", "Empty for at least", width: 190, has_data: false),
+    data_table.column("time", "Empty for at least", width: 165, has_data: false),
   ]
   live table = data_table.table(@rows, row => "{row.station}", @columns, all_rows)
 

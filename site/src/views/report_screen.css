@@ -1,5 +1,5 @@
-.totals { display: grid; grid-template-columns: repeat(auto-fit, minmax(10rem, 1fr)); gap: 1rem; margin: 0; }
-.totals .panel { gap: 0; }
+.totals { display: flex; flex-wrap: wrap; gap: 1rem; margin: 0; }
+.totals .panel { flex: 1 1 9rem; gap: 0; }
 dt { font-weight: 400; }
 dd { margin: 0; }
 .figure { font-size: 1.8rem; font-weight: 650; }

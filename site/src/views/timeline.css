@@ -16,3 +16,6 @@
   background: linear-gradient(to left, transparent min(3px, 12%), var(--key) 0);
   background-size: calc(100% / var(--span)) 100%;
 }
+
+/* The two models are the background here, so that the gap and its holds stand out. */
+section { --old: light-dark(#d9dfe8, #454e5c); --new: light-dark(#a5cbff, #27548f); }
