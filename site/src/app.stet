@@ -3,7 +3,9 @@ import widgets/dialog
 import widgets/tabs
 import widgets/toasts
 import widgets/tooltips
+import ./state/floor
 import ./state/keys
+import ./state/planner
 import ./state/screens { Screen }
 import ./views/line_screen { LineScreen }
 import ./views/plan_screen { PlanScreen }
@@ -26,6 +28,7 @@ view Page() {
     </header>
     <main>
       <tabs.Panel id="screens" class="screen">
+        <StorageWarnings/>
         match screens.current {
           :setups => <SetupsScreen/>
           :plan => <PlanScreen/>
@@ -38,4 +41,13 @@ view Page() {
     <toasts.ToastList/>
     <tooltips.Tooltips/>
   </div>
+}
+
+view StorageWarnings() {
+  if planner.is_unreadable {
+    <p class="alert danger">"The saved setups couldn't be read, so this is the sample line."</p>
+  }
+  if floor.is_unreadable {
+    <p class="alert danger">"The saved changeovers couldn't be read."</p>
+  }
 }

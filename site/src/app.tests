@@ -38,3 +38,19 @@ test "every screen fits a phone, where the line scrolls to follow the gap" {
     expect not tab.overflows_horizontally(css("html"))
   }
 }
+
+test "damaged storage is reported, and the page still works" {
+  tab = open_tab("/")
+  tab.store(:unsent, each("draft", "logbook"), "[oops")
+  tab.reload()
+  expect tab.has_text(css(".alert"), "couldn't be read")
+  tab.click("Start changeover")
+  expect tally(tab) == ["0", "0", "0 of 27"]
+}
+
+test "random use never breaks the page" {
+  set_time_limit(120s)
+  tab = start()
+  tab.click(each("Line", "Setups"))
+  tab.run_random_steps(60)
+}

@@ -14,6 +14,7 @@ live store = storage.slot("logbook", Logbook {}, area: :unsent)
 pub var rehearsal: Journal? = none
 pub var is_crew_working = false
 
+pub live is_unreadable = @store.is_unreadable
 pub live book = @store.value
 pub live active: Journal? = @rehearsal else @book.open?.journal
 

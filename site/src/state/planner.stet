@@ -22,6 +22,7 @@ var open_station_id: Int? = none
 live store =
   storage.slot("draft", first_draft(), area: :unsent, on.outside_change: @history.clear())
 
+pub live is_unreadable = @store.is_unreadable
 pub live line = @store.value.setups
 pub live pacing = @store.value.pacing
 pub live work = plan.derive(@line)

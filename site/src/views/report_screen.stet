@@ -108,7 +108,12 @@ view Culprits(figures: Report) {
 
   live columns = [
     data_table.column("name", "Station", width: 200, cell_class: "wrap"),
-    data_table.column("delays", "Steps still open while it was held", cell_class: "wrap", has_data: false),
+    data_table.column(
+      "delays",
+      "Steps still open while it was held",
+      cell_class: "wrap",
+      has_data: false,
+    ),
     data_table.column("expected", "Forecast", width: 130),
     data_table.column("held", "Beats held", width: 130),
   ]
