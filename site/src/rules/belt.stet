@@ -27,17 +27,17 @@ pub fn Belt.move(edit self) {
 // Returns the place that the first new unit would enter at the next move.
 pub fn Belt.next_entry(self) -> Int { @moves - @gap }
 
-// Whether `ahead` was built before `behind`. An empty slot has no place in that order.
+// Whether `ahead` was put on the belt before `behind`.
 spec fn are_in_order(ahead: Slot, behind: Slot) -> Bool {
   match (ahead, behind) {
     (:old_unit(a), :old_unit(b)) => a > b
     (:new_unit(a), :new_unit(b)) => a < b
-    (:new_unit(_), :old_unit(_)) => false
+    (:new_unit(_), _) | (_, :old_unit(_)) => false
     else => true
   }
 }
 
-// No unit overtakes another, or is in two places.
+// No unit overtakes another, crosses the gap, or is in two places.
 pub proof fn units_keep_their_order(belt: Belt, ahead: i32, behind: i32) {
   claim if ahead > behind { are_in_order(belt.slot(ahead), belt.slot(behind)) }
 }

@@ -86,6 +86,11 @@ pub fn StationPlan.seconds(self) -> Int { @changes.sum(change => change.seconds)
 pub fn Plan.title(self) -> Text { "{@outgoing} → {@incoming}" }
 
 pub fn Plan.has_step(self, step: Step) -> Bool {
+  // Every change has to be fitted, and there's no step without a change.
+  spec is_a_change =
+    @stations.get(step.station) is some(station) and step.change < station.changes.size
+  claim if step.phase == :fit { result == is_a_change } else { is_a_change or not result }
+
   step.station < @stations.size
     and step.change < @stations[step.station].changes.size
     and (step.phase == :fit or @stations[step.station].changes[step.change].needs_fetching())

@@ -31,7 +31,7 @@ pub data Report {
 fn spans_at(run: Changeover, station: Size) -> Spans {
   running_old = run.beats.count(beat => beat.moves <= station)
   running_new = run.beats.count(beat => beat.moves > station + run.belt.gap)
-  holding = holds_at(run, station).size
+  holding = run.beats.count(beat => beat.hold?.station == station)
   Spans {
     running_old,
     empty: run.beats.size - running_old - holding - running_new,
@@ -56,6 +56,13 @@ fn delays_at(run: Changeover, station: Size) -> List<Delay> {
 }
 
 pub fn Report.new(log: Journal) -> Report {
+  // Each station is blamed for just the beats that it held.
+  claim result.stations.size == log.plan.stations.size
+  claim every at, station in result.stations {
+    station.name == log.plan.stations[at].name
+      and station.spans.holding == log.replay().beats.count(beat => beat.hold?.station == at)
+  }
+
   run = log.replay()
   expected = forecast.holds(log.plan, log.pacing)
   Report {
