@@ -33,7 +33,7 @@ li { margin: 0; }
   text-align: center;
 }
 
-.gantry strong { padding-inline: 4px; line-height: 1.2; }
+.gantry strong { padding-inline: 2px; font-size: 14px; line-height: 1.2; hyphens: auto; }
 .gantry small { margin-bottom: 4px; color: #a3b1c6; }
 .gantry svg { display: block; width: 96px; overflow: visible; }
 .gantry path, .gate { transition: fill 0.3s, opacity 0.3s; }

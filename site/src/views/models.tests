@@ -62,3 +62,11 @@ test "after a whole changeover, the next one starts from the model that's now ru
   expect tab.has_text(css("hgroup p"), "Brook 7 kg → Brook 7 kg Eco · Complete")
   expect tab.texts(css(".figure")) == ["11 beats", "0 beats", "2 units"]
 }
+
+test "a model's long name leaves room for the items' names" {
+  tab = open_screen("Setups")
+  tab.click("Add or rename models")
+  enter(tab, "Name of model Brook 7 kg", "Brook export edition ".repeat(5))
+  tab.click("Done")
+  expect tab.bounding_box("Name of Side panels").width > 120.0
+}

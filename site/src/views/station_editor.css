@@ -2,6 +2,10 @@ header { display: flex; justify-content: space-between; align-items: center; gap
 .station-title { flex: 0 1 22rem; min-width: 0; font-size: 1.2rem; font-weight: 650; border-color: var(--border); }
 .cell { width: 100%; min-width: 0; border-color: var(--border); }
 
+/* A model's long name wraps, and doesn't squeeze the other columns. */
+section :global(table) { table-layout: fixed; }
+section :global(th), section :global(th *) { white-space: normal; }
+
 .differs {
   border-color: color-mix(in srgb, var(--empty) 75%, var(--border));
   background: color-mix(in srgb, var(--empty) 16%, var(--card));
