@@ -2,8 +2,8 @@
 import json { Json }
 import ./journal { Journal }
 
-// A browser's storage is small, so only this many closed changeovers are kept.
-pub const most_kept = 30
+// A browser's storage is small, and a long line's record takes about 100 KB of it.
+const most_kept = 10
 
 pub data Record is Json { key number: Int, started: Moment, journal: Journal }
 

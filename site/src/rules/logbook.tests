@@ -12,5 +12,5 @@ test "the newest changeovers are kept, apart from those that had no beats" {
     book.close()
   }
 
-  expect book.closed.map(record => record.number) == List.filled_by(30, at => 32 - at)
+  expect book.closed.map(record => record.number) == List.filled_by(10, at => 32 - at)
 }
