@@ -91,16 +91,16 @@ view Briefing() {
 action abandon() {
   skip if running
 
-  detail =
-    "It can't be resumed, and any station that's been changed will have to be put back by hand."
-  if await dialog.confirm(
+  started = floor.book.open?.started
+  is_sure = await dialog.confirm(
     "Abandon this changeover?",
-    detail: detail,
+    detail: "It can't be resumed, and the stations that were changed stay as they are.",
     accept: "Abandon it",
     is_destructive: true,
-  ) {
-    floor.close()
-  }
+  )
+
+  // Another tab may have begun a different changeover while the question was up.
+  if is_sure and floor.book.open?.started == started { floor.close() }
 }
 
 view Controls(run: Changeover, can_undo: Bool) {

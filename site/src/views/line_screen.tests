@@ -93,3 +93,13 @@ test "calling a beat by hand takes over a rehearsal, until it's played again" {
   wait(1m)
   expect tab.is_visible("Changeover complete")
 }
+
+test "a late answer doesn't abandon a changeover that another tab has started since" {
+  first = start()
+  first.click("Abandon")
+  wait(1m)
+  second = open_tab("/")
+  for button in ["Abandon", "Abandon it", "Start changeover", "Next beat"] { second.click(button) }
+  first.click("Abandon it")
+  expect tally(second)[0] == "1"
+}
