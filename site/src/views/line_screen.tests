@@ -79,6 +79,7 @@ test "a rehearsal plays out as the plan forecast, and leaves no report behind" {
   expect tally(tab) == ["17", "6", "27 of 27"]
   tab.click("See the report")
   expect tab.texts(css("tbody strong")) == ["Drum", "3", "Door", "2", "Final test", "1"]
+  expect tab.texts(css(".expected")) == ["3", "2", "1"]
   for button in ["Line", "End rehearsal", "Report"] { tab.click(button) }
   expect tab.has_text(css(".nothing"), "Start a changeover")
 }
@@ -102,4 +103,13 @@ test "a late answer doesn't abandon a changeover that another tab has started si
   for button in ["Abandon", "Abandon it", "Start changeover", "Next beat"] { second.click(button) }
   first.click("Abandon it")
   expect tally(second)[0] == "1"
+}
+
+test "the prompt says what the next beat does, and only the new model's washers are drawn as new" {
+  tab = start()
+  expect tab.is_visible("The next beat feeds in an empty slot behind the last Brook 7 kg.")
+  for _ in 0..2 { tab.click("Next beat") }
+  ready_cabinet(tab)
+  expect tab.is_visible("The first Cascade 9 kg enters Cabinet on the next beat.")
+  expect tab.count(css(".first-new .washer.new")) == 1 and tab.count(css(".washer.new")) == 2
 }

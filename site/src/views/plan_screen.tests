@@ -14,6 +14,7 @@ test "the plan separates fetching from changing, and leaves out what's the same"
     "Set Bolt torque 24 Nm → 30 Nm",
   ]
   expect tab.count(css(".fetch .words")) == 11 and tab.count(css(".fit .words")) == 16
+  expect tab.texts(css(".allowed"))[..4] == ["1 min 10 s", "30 s", "30 s", "3 min"]
   expect tab.texts(css(".time strong")).join(", ")
     == "2 beats, 1 beat, 5 beats, 2 beats, 0 beats, 4 beats, 2 beats, 3 beats"
   expect tab.texts(css(".time .badge"))

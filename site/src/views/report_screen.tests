@@ -35,6 +35,7 @@ test "the report ranks the stations that held up the line, and says why" {
   expect tab.texts(css("tbody strong")) == ["Suspension", "2", "Cabinet", "1"]
   expect tab.texts(css(".delays li"))[..2]
     == ["Swap Dampers (2 beats)", "Fetch Dampers (1 beat) Could have been done early"]
+  expect tab.texts(css(".expected")) == ["0", "0"]
   tab.click("Station")
   expect tab.texts(css("tbody strong")) == ["Cabinet", "1", "Suspension", "2"]
   tab.click("Download")
