@@ -106,6 +106,14 @@ pub fn Plan.steps_at(self, station: Size, phase: Phase) -> List<Step> {
 
   var steps = List<Step>()
   for change in 0..@stations[station].changes.size {
+    invariant every found: Step {
+      steps.has(found)
+        == (@has_step(found)
+          and found.station == station
+          and found.phase == phase
+          and found.change < change)
+    }
+
     step = Step { station, change, phase }
     if @has_step(step) { steps.push(step) }
   }

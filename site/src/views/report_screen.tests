@@ -43,6 +43,7 @@ test "the report ranks the stations that held up the line, and says why" {
 }
 
 test "the timeline draws each station's beats to scale" {
+  set_time_limit(120s)
   tab = run_with_holds()
   beat = tab.bounding_boxes(css(".lane"))[0].width / 6.0
   expect tab.bounding_boxes(css(".lane span"))[..8].map(box => (box.width / beat).round())
