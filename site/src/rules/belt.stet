@@ -11,7 +11,22 @@ pub type Slot = old_unit(Int) | empty | new_unit(Int)
 pub data Belt { gap: Gap, moves: Size = 0 }
 
 // Stations count from 0. A place before the first or after the last is on the belt outside them.
-pub fn Belt.slot(self, place: Int) -> Slot {
+// The range is wider than any list of stations, and narrow enough that no sum here overflows.
+pub type Place = Int where -(1 << 60) <= it <= 1 << 60
+
+// The rules are stated by these two places, which the code that enforces them never calls.
+pub spec fn Belt.last_old_place(self) -> Int { @moves }
+
+pub spec fn Belt.first_new_place(self) -> Int { @last_old_place() - @gap - 1 }
+
+pub fn Belt.slot(self, place: Place) -> Slot {
+  claim never panics
+  claim match result {
+    :old_unit(number) => number >= 1 and place == @last_old_place() + (number - 1)
+    :empty => @first_new_place() < place < @last_old_place()
+    :new_unit(number) => number >= 1 and place == @first_new_place() - (number - 1)
+  }
+
   behind_last_old = @moves - place
   if behind_last_old <= 0 { return :old_unit(1 - behind_last_old) }
   if behind_last_old <= @gap { return :empty }
@@ -20,12 +35,17 @@ pub fn Belt.slot(self, place: Int) -> Slot {
 
 pub fn Belt.move(edit self) {
   claim every place: i32 { @slot(Int(place) + 1) == (old self).slot(place) }
+  claim @moves == old @moves + 1 and @gap == old @gap
 
   @moves += 1
 }
 
 // Returns the place that the first new unit would enter at the next move.
-pub fn Belt.next_entry(self) -> Int { @moves - @gap }
+pub fn Belt.next_entry(self) -> Int {
+  claim result == @first_new_place() + 1
+
+  @moves - @gap
+}
 
 // Whether `ahead` was put on the belt before `behind`.
 spec fn are_in_order(ahead: Slot, behind: Slot) -> Bool {
@@ -38,7 +58,7 @@ spec fn are_in_order(ahead: Slot, behind: Slot) -> Bool {
 }
 
 // No unit overtakes another, crosses the gap, or is in two places.
-pub proof fn units_keep_their_order(belt: Belt, ahead: i32, behind: i32) {
+pub proof fn units_keep_their_order(belt: Belt, ahead: Place, behind: Place) {
   claim if ahead > behind { are_in_order(belt.slot(ahead), belt.slot(behind)) }
 }
 

@@ -16,11 +16,11 @@ pub type Changeover {
 }
   // Nothing at a station has been changed while an old unit is in it, or has yet to reach it.
   claim every step in @done {
-    step.phase == :fetch or @belt.slot(step.station) is not :old_unit(_)
+    step.phase == :fetch or step.station < @belt.last_old_place()
   }
   // A station that has a new unit in it has had all its changes.
   claim every step: Step {
-    if @plan.has_step(step) and @belt.slot(step.station) is :new_unit(_) { @done.has(step) }
+    if @plan.has_step(step) and step.station <= @belt.first_new_place() { @done.has(step) }
   }
   // Only the plan's steps are ticked, and nothing is fitted that hasn't been fetched.
   claim every step in @done { @plan.has_step(step) }
@@ -35,6 +35,10 @@ fn fetching(step: Step) -> Step { Step { ..step, phase: :fetch } }
 fn fitting(step: Step) -> Step { Step { ..step, phase: :fit } }
 
 pub fn Changeover.new(take plan: Plan, gap: Gap) -> Changeover {
+  // It begins with the last old unit in the first station, and nothing done.
+  claim result.plan == old plan and result.belt.gap == gap
+  claim result.belt.last_old_place() == 0 and result.done.size == 0 and result.beats.is_empty()
+
   Changeover { plan, belt: Belt { gap }, done: Set(), beats: [] }
 }
 
@@ -62,11 +66,11 @@ pub fn Changeover.lock(self, step: Step) -> Lock? {
 
 // Ticks a step or takes its tick back. Returns false if the step is locked.
 pub fn Changeover.mark(edit self, step: Step, is_done: Bool) -> Bool {
-  spec slot = old @belt.slot(step.station)
+  spec is_empty = old (@belt.first_new_place() < step.station < @belt.last_old_place())
   spec is_at_hand = old (@done.has(fetching(step)) or not @plan.has_step(fetching(step)))
 
   // Whatever is at hand can be fitted in an empty station, and what isn't can always be fetched.
-  claim if @plan.has_step(step) and step.phase == :fit { result == (slot == :empty and is_at_hand) }
+  claim if @plan.has_step(step) and step.phase == :fit { result == (is_empty and is_at_hand) }
   claim if step.phase == :fetch and not is_at_hand { result }
   claim if result { @done.has(step) == is_done } else { identical(self, old self) }
   claim every other: Step { other == step or @done.has(other) == old @done.has(other) }
@@ -90,7 +94,7 @@ pub fn Changeover.open_steps(self, station: Size) -> List<Step> {
 
 // Whether the first new unit is just outside this step's station, and the step isn't done.
 spec fn Changeover.is_in_the_way(self, step: Step) -> Bool {
-  @plan.has_step(step) and not @done.has(step) and @belt.slot(step.station - 1) == :new_unit(1)
+  @plan.has_step(step) and not @done.has(step) and step.station == @belt.first_new_place() + 1
 }
 
 // Returns what would hold up the line if a beat were called now.
@@ -112,7 +116,11 @@ pub fn Changeover.next_hold(self) -> Hold? {
 }
 
 // It's over once the first new unit has rolled off the end of the line.
-pub fn Changeover.is_finished(self) -> Bool { @belt.slot(@plan.stations.size) is :new_unit(_) }
+pub fn Changeover.is_finished(self) -> Bool {
+  claim result == (@belt.first_new_place() >= @plan.stations.size)
+
+  @belt.slot(@plan.stations.size) is :new_unit(_)
+}
 
 // Calls a beat, in which the line either moves or is held. Returns false if it's already finished.
 pub fn Changeover.advance(edit self) -> Bool {
@@ -121,6 +129,8 @@ pub fn Changeover.advance(edit self) -> Bool {
   claim @belt.moves == old @belt.moves + (if result and held_by is none { 1 } else { 0 })
   claim if result {
     @beats == old @beats + [Beat { moves: @belt.moves, hold: held_by }]
+  } else {
+    identical(self, old self)
   }
 
   claim @belt.gap == old @belt.gap and @done == old @done and @plan == old @plan
