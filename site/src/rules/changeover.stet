@@ -20,12 +20,13 @@ pub type Changeover {
   }
   // A station that has a new unit in it has had all its changes.
   claim every step: Step {
-    if @plan.has_step(step) and step.station <= @belt.first_new_place() { @done.has(step) }
+    if @plan.calls_for(step) and step.station <= @belt.first_new_place() { @done.has(step) }
   }
   // Only the plan's steps are ticked, and nothing is fitted that hasn't been fetched.
-  claim every step in @done { @plan.has_step(step) }
+  claim every step in @done { @plan.calls_for(step) }
   claim every step in @done {
-    if @plan.has_step(fetching(step)) { @done.has(fetching(step)) }
+    fetch = Step { ..step, phase: :fetch }
+    if @plan.calls_for(fetch) { @done.has(fetch) }
   }
   // In every beat, the line either moved or was held.
   claim @beats.size == @belt.moves + @beats.count(beat => beat.hold is not none)
@@ -67,10 +68,11 @@ pub fn Changeover.lock(self, step: Step) -> Lock? {
 // Ticks a step or takes its tick back. Returns false if the step is locked.
 pub fn Changeover.mark(edit self, step: Step, is_done: Bool) -> Bool {
   spec is_empty = old (@belt.first_new_place() < step.station < @belt.last_old_place())
-  spec is_at_hand = old (@done.has(fetching(step)) or not @plan.has_step(fetching(step)))
+  spec fetch = Step { ..step, phase: :fetch }
+  spec is_at_hand = old (@done.has(fetch) or not @plan.calls_for(fetch))
 
   // Whatever is at hand can be fitted in an empty station, and what isn't can always be fetched.
-  claim if @plan.has_step(step) and step.phase == :fit { result == (is_empty and is_at_hand) }
+  claim if @plan.calls_for(step) and step.phase == :fit { result == (is_empty and is_at_hand) }
   claim if step.phase == :fetch and not is_at_hand { result }
   claim if result { @done.has(step) == is_done } else { identical(self, old self) }
   claim every other: Step { other == step or @done.has(other) == old @done.has(other) }
@@ -85,8 +87,10 @@ pub fn Changeover.mark(edit self, step: Step, is_done: Bool) -> Bool {
 pub fn Changeover.open_steps(self, station: Size) -> List<Step> {
   require station < @plan.stations.size
   claim every step: Step {
-    result.has(step) == (@plan.has_step(step) and step.station == station and not @done.has(step))
+    result.has(step) == (@plan.calls_for(step) and step.station == station and not @done.has(step))
   }
+
+  claim every step: Step { result.count_of(step) <= 1 }
 
   steps = @plan.steps_at(station, :fetch) + @plan.steps_at(station, :fit)
   steps.filter(step => not @done.has(step))
@@ -94,7 +98,7 @@ pub fn Changeover.open_steps(self, station: Size) -> List<Step> {
 
 // Whether the first new unit is just outside this step's station, and the step isn't done.
 spec fn Changeover.is_in_the_way(self, step: Step) -> Bool {
-  @plan.has_step(step) and not @done.has(step) and step.station == @belt.first_new_place() + 1
+  @plan.calls_for(step) and not @done.has(step) and step.station == @belt.first_new_place() + 1
 }
 
 // Returns what would hold up the line if a beat were called now.

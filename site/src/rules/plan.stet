@@ -58,6 +58,7 @@ fn plan_station(station: Station, outgoing: Model, incoming: Model) -> StationPl
 }
 
 pub fn derive(setups: Setups) -> Plan {
+  claim result.outgoing == setups.outgoing.name and result.incoming == setups.incoming.name
   claim result.stations.size == setups.stations.size
   claim every at, station in setups.stations {
     result.stations[at].name == station.name
@@ -85,11 +86,20 @@ pub fn StationPlan.seconds(self) -> Int { @changes.sum(change => change.seconds)
 
 pub fn Plan.title(self) -> Text { "{@outgoing} → {@incoming}" }
 
+// Every change has to be fitted, and there's no step without a change. What's fetched early is each
+// fixture and each part that the incoming model brings to the line, and nothing else.
+pub spec fn Plan.calls_for(self, step: Step) -> Bool {
+  station = @stations.get(step.station) else return false
+  change = station.changes.get(step.change) else return false
+  match (step.phase, change.kind) {
+    (:fit, _) => true
+    (:fetch, :fixture) | (:fetch, :part) => change.to != ""
+    (:fetch, :setting) => false
+  }
+}
+
 pub fn Plan.has_step(self, step: Step) -> Bool {
-  // Every change has to be fitted, and there's no step without a change.
-  spec is_a_change =
-    @stations.get(step.station) is some(station) and step.change < station.changes.size
-  claim if step.phase == :fit { result == is_a_change } else { is_a_change or not result }
+  claim result == @calls_for(step)
 
   step.station < @stations.size
     and step.change < @stations[step.station].changes.size
@@ -103,6 +113,8 @@ pub fn Plan.steps_at(self, station: Size, phase: Phase) -> List<Step> {
   claim every step: Step {
     result.has(step) == (@has_step(step) and step.station == station and step.phase == phase)
   }
+
+  claim every step: Step { result.count_of(step) <= 1 }
 
   var steps = List<Step>()
   for change in 0..@stations[station].changes.size {
@@ -122,7 +134,21 @@ pub fn Plan.steps_at(self, station: Size, phase: Phase) -> List<Step> {
 }
 
 pub fn Plan.steps(self, phase: Phase) -> List<Step> {
+  claim every step: Step {
+    result.has(step) == (@calls_for(step) and step.phase == phase)
+  }
+
+  claim every step: Step { result.count_of(step) <= 1 }
+
   var steps = List<Step>()
-  for station in 0..@stations.size { steps.append(@steps_at(station, phase)) }
+  for station in 0..@stations.size {
+    invariant every found: Step {
+      is_listed = @calls_for(found) and found.phase == phase and found.station < station
+      steps.count_of(found) == if is_listed { 1 } else { 0 }
+    }
+
+    steps.append(@steps_at(station, phase))
+  }
+
   steps
 }

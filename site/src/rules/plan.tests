@@ -34,3 +34,28 @@ test "a copy of a model needs no steps" {
   setups.choose_incoming(twin.id)
   expect derive(setups).steps(each(Phase.fetch, Phase.fit)).is_empty()
 }
+
+test "each kind of item makes the right steps when it's swapped, added or dropped" {
+  var setups = Setups("Old", "New")
+  station = setups.add_station("Drum")
+  for kind in Kind.all {
+    for (from, to) in [("A", "B"), ("", "B"), ("A", ""), ("A", "A"), ("", "")] {
+      values: List<(Model, Text)> = [(setups.outgoing, from), (setups.incoming, to)]
+      setups.add_item(station, kind, "{kind.name}", 10, values)
+    }
+  }
+
+  plan = derive(setups)
+  expect plan.steps(:fetch).map(step => step.change) == [0, 1, 3, 4]
+  expect worded(plan, :fit) == [
+    "Drum: Swap fixture, A → B",
+    "Drum: Mount fixture, B",
+    "Drum: Remove fixture, A",
+    "Drum: Swap part, A → B",
+    "Drum: Stock part, B",
+    "Drum: Clear out part, A",
+    "Drum: Set setting, A → B",
+    "Drum: Set setting, B",
+    "Drum: Turn off setting, A",
+  ]
+}

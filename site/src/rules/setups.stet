@@ -41,7 +41,11 @@ pub fn name_from(typed: Str) -> Name? { Name.of(unicode.trim(typed)) }
 pub fn is_same_name(a: Str, b: Str) -> Bool { unicode.name_key(a) == unicode.name_key(b) }
 
 // This is empty if the model doesn't use the item.
-pub fn Item.value(self, model: Model) -> Text { @values.get(model.id) else "" }
+pub fn Item.value(self, model: Model) -> Text {
+  claim if @values.has(model.id) { result == @values[model.id] } else { result.is_empty() }
+
+  @values.get(model.id) else ""
+}
 
 // A stray space would make two equal values differ. Case is kept, since mA isn't MA.
 pub fn Item.set_value(edit self, model: Model, typed: Str) {
