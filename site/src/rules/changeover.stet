@@ -74,6 +74,7 @@ pub fn Changeover.mark(edit self, step: Step, is_done: Bool) -> Bool {
   // Whatever is at hand can be fitted in an empty station, and what isn't can always be fetched.
   claim if @plan.calls_for(step) and step.phase == :fit { result == (is_empty and is_at_hand) }
   claim if step.phase == :fetch and not is_at_hand { result }
+  claim result == (old @lock(step) is none)
   claim if result { @done.has(step) == is_done } else { identical(self, old self) }
   claim every other: Step { other == step or @done.has(other) == old @done.has(other) }
   claim @belt == old @belt and @beats == old @beats and @plan == old @plan
