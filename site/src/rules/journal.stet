@@ -18,6 +18,13 @@ pub data Journal is Json { plan: Plan, pacing: Pacing, entries: List<Entry> = []
 
 pub spec fn Journal.progress(self) -> Progress { rulebook.progress(@plan, @pacing.gap, @entries) }
 
+// Whether every entry took effect. Only editing the saved text by hand can make this false.
+pub spec fn Journal.has_no_refusals(self) -> Bool {
+  every at, entry in @entries {
+    rulebook.progress(@plan, @pacing.gap, @entries[..at]).allows(entry)
+  }
+}
+
 // Returns false if the rules refuse the entry.
 pub fn apply(edit run: Changeover, entry: Entry) -> Bool {
   claim every was: Progress {
@@ -51,9 +58,26 @@ pub fn Journal.record(edit self, entry: Entry) {
   spec was = old @progress()
   claim @entries == if was.allows(entry) { old @entries + [entry] } else { old @entries }
   claim @plan == old @plan and @pacing == old @pacing
+  claim if old @has_no_refusals() { @has_no_refusals() }
 
   var run = @replay()
   if apply(edit run, entry) { @entries.push(entry) }
 }
 
-pub fn Journal.undo(edit self) { _ = @entries.pop() }
+pub fn Journal.undo(edit self) {
+  claim @entries == old @entries[..max(0, @entries.size - 1)]
+  claim @plan == old @plan and @pacing == old @pacing
+  claim if old @has_no_refusals() { @has_no_refusals() }
+
+  _ = @entries.pop()
+}
+
+// This is here for its claim: Undo puts everything back as it was before the last beat or tick.
+pub fn undo_takes_back(before: Journal, entry: Entry) -> Bool {
+  claim if before.progress().allows(entry) { result }
+
+  var after = copy before
+  after.record(entry)
+  after.undo()
+  after == before
+}

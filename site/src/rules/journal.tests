@@ -32,3 +32,9 @@ test "a journal that was edited by hand can't skip the rules" {
   run = Journal { ..begin(), entries: [:tick(swap_cradle), :tick(nowhere), :beat, :beat] }.replay()
   expect run.done.size == 0 and run.belt.moves == 1
 }
+
+test "undo does nothing when there's nothing to take back" {
+  var journal = begin()
+  journal.undo()
+  expect journal == begin() and undo_takes_back(journal, :beat)
+}
