@@ -30,6 +30,12 @@ pub type Changeover {
   }
   // In every beat, the line either moved or was held.
   claim @beats.size == @belt.moves + @beats.count(beat => beat.hold is not none)
+  // A hold is at a station of the line, the one in front of the first new unit.
+  claim every beat in @beats {
+    if beat.hold is some(hold) {
+      hold.station < @plan.stations.size and hold.station == beat.moves - @belt.gap
+    }
+  }
 
 fn fetching(step: Step) -> Step { Step { ..step, phase: :fetch } }
 

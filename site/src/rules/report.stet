@@ -1,10 +1,13 @@
 // Works out which stations held up the line, and what they were waiting for.
-import ./changeover { Changeover, Hold }
+import ./changeover { Beat, Changeover, Hold }
 import ./forecast
 import ./journal { Journal }
 import ./plan { Change, Step }
+import ./rulebook { Call, Progress }
 import ./spreadsheet
 import ./wording
+
+part proofs/report
 
 // A step that was still open during this many held beats.
 pub data Delay { step: Step, change: Change, beats: Int }
@@ -29,6 +32,28 @@ pub data Report {
 }
 
 fn spans_at(run: Changeover, station: Size) -> Spans {
+  claim every progress: Progress {
+    if progress.describes(run) { are_spans_at(result, progress, station) }
+  } by {
+    (calls, gap) = (progress.calls, progress.gap)
+    counts_agree(run.beats, calls, beat => beat.moves <= station, call => call.moves <= station)
+    counts_agree(
+      run.beats,
+      calls,
+      beat => beat.moves > station + gap,
+      call => call.moves > station + gap,
+    )
+    counts_agree(
+      run.beats,
+      calls,
+      beat => beat.hold?.station == station,
+      call => call.held_by == station,
+    )
+    prove every call in calls {
+      if call.held_by == station { call.moves == station + gap }
+    }
+  }
+
   running_old = run.beats.count(beat => beat.moves <= station)
   running_new = run.beats.count(beat => beat.moves > station + run.belt.gap)
   holding = run.beats.count(beat => beat.hold?.station == station)
@@ -55,28 +80,64 @@ fn delays_at(run: Changeover, station: Size) -> List<Delay> {
   delays.sorted_by(delay => -delay.beats)
 }
 
+// Each beat counts once for a station, by what was in it afterward or by its holding the line.
+spec fn are_spans_at(spans: Spans, progress: Progress, station: Int) -> Bool {
+  (calls, gap) = (progress.calls, progress.gap)
+  spans.running_old == calls.count(call => call.moves <= station)
+    and spans.running_new == calls.count(call => call.moves > station + gap)
+    and spans.holding == calls.count(call => call.held_by == station)
+    and spans.empty
+      == calls.count(call => station < call.moves <= station + gap and call.held_by != station)
+}
+
 pub fn Report.new(log: Journal) -> Report {
+  spec progress = log.progress()
+  claim result.beats == progress.calls.size and result.is_finished == progress.is_complete()
+  claim result.held == progress.calls.count(call => call.held_by is not none)
+  claim result.empty_slots == min(progress.moves, log.pacing.gap)
+
+  // A unit of output is lost in each beat that feeds no new unit into the line.
+  claim result.units_lost() == progress.calls.size - max(0, progress.moves - log.pacing.gap)
+
+  // No held beat goes without blame, and none is blamed twice.
+  claim result.held == result.stations.sum(station => station.spans.holding)
+
   // Each station is blamed for just the beats that it held.
   claim result.stations.size == log.plan.stations.size
   claim every at, station in result.stations {
-    station.name == log.plan.stations[at].name
-      and station.spans.holding == log.replay().beats.count(beat => beat.hold?.station == at)
+    station.station == at
+      and station.name == log.plan.stations[at].name
+      and are_spans_at(station.spans, progress, at)
   }
 
   run = log.replay()
   expected = forecast.holds(log.plan, log.pacing)
+  stations = List.filled_by(log.plan.stations.size, station => StationReport {
+    station,
+    name: log.plan.stations[station].name,
+    spans: spans_at(run, station),
+    expected: expected[station],
+    delays: delays_at(run, station),
+  })
+
+  proof counts_agree(
+    run.beats,
+    progress.calls,
+    beat => beat.hold is not none,
+    call => call.held_by is not none,
+  )
+  prove every at, station in stations { are_spans_at(station.spans, progress, at) }
+  proof holds_add_up(stations, progress.calls)
+  prove every call in progress.calls {
+    if call.held_by is some(at) { 0 <= at < stations.size }
+  }
+
   Report {
     beats: run.beats.size,
     held: run.beats_held(),
     empty_slots: min(run.belt.moves, run.belt.gap),
     is_finished: run.is_finished(),
-    stations: List.filled_by(log.plan.stations.size, station => StationReport {
-      station,
-      name: log.plan.stations[station].name,
-      spans: spans_at(run, station),
-      expected: expected[station],
-      delays: delays_at(run, station),
-    }),
+    stations,
   }
 }
 
