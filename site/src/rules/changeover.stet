@@ -115,9 +115,9 @@ pub fn Changeover.next_hold(self) -> Hold? {
   }
 
   claim if result is some(hold) {
-    hold.open.size > 0
-      and hold.open[0].station == hold.station
-      and every step: Step { hold.open.has(step) == @is_in_the_way(step) }
+    hold.open.size > 0 and hold.open[0].station == hold.station and every step: Step {
+      hold.open.count_of(step) == if @is_in_the_way(step) { 1 } else { 0 }
+    }
   }
 
   station = @belt.next_entry()

@@ -2,7 +2,7 @@
 import ./changeover { Beat, Changeover, Hold }
 import ./forecast
 import ./journal { Journal }
-import ./plan { Change, Step }
+import ./plan { Change, Plan, Step }
 import ./rulebook { Call, Progress }
 import ./spreadsheet
 import ./wording
@@ -69,14 +69,71 @@ fn holds_at(run: Changeover, station: Size) -> List<Hold> {
   run.beats.filter_map(beat => beat.hold).filter(hold => hold.station == station)
 }
 
-// The step that was open for longest comes first.
-fn delays_at(run: Changeover, station: Size) -> List<Delay> {
-  var beats_open = Map<Step, Int>()
-  for hold in holds_at(run, station) {
-    for step in hold.open { beats_open.get_or_insert(step, 0) += 1 }
+spec fn times_open(holds: [Hold], step: Step) -> Int { holds.sum(hold => hold.open.count_of(step)) }
+
+fn beats_open(holds: [Hold]) -> Map<Step, Int> {
+  claim every step: Step { (result.get(step) else 0) == times_open(holds, step) }
+  claim every _, beats in result { beats > 0 }
+
+  var counts = Map<Step, Int>()
+  for at, hold in holds {
+    invariant every other: Step { (counts.get(other) else 0) == times_open(holds[..at], other) }
+    invariant every _, beats in counts { beats > 0 }
+
+    for within, step in hold.open {
+      invariant every other: Step {
+        (counts.get(other) else 0)
+          == times_open(holds[..at], other) + hold.open[..within].count_of(other)
+      }
+
+      invariant every _, beats in counts { beats > 0 }
+
+      counts.get_or_insert(step, 0) += 1
+    }
   }
 
-  delays = beats_open.map((step, beats) => Delay { step, change: run.plan.change(step), beats })
+  counts
+}
+
+spec fn beats_waited(progress: Progress, station: Int, step: Step) -> Int {
+  progress.calls.count(call => step.station == station and call.waited_for(step, progress.plan))
+}
+
+// Just the steps that the line waited for are listed, once each, and the longest wait comes first.
+spec fn are_delays_at(delays: [Delay], progress: Progress, station: Int) -> Bool {
+  are_true = every delay in delays {
+    delay.beats > 0
+      and delay.beats == beats_waited(progress, station, delay.step)
+      and progress.plan.stations.get(delay.step.station)?.changes.get(delay.step.change)
+        == delay.change
+  }
+
+  are_all = every step: Step {
+    if beats_waited(progress, station, step) > 0 {
+      any delay in delays { delay.step == step }
+    }
+  }
+
+  are_true and are_all and every later in 0..delays.size {
+    every earlier in 0..later {
+      delays[earlier].step != delays[later].step and delays[earlier].beats >= delays[later].beats
+    }
+  }
+}
+
+fn delays_at(run: Changeover, station: Size) -> List<Delay> {
+  claim every progress: Progress {
+    if progress.describes(run) { are_delays_at(result, progress, station) }
+  } by {
+    prove every step: Step {
+      times_open(holds_at(run, station), step) == beats_waited(progress, station, step)
+    } by {
+      waits_agree(run.beats, progress.calls, progress.plan, station, step)
+    }
+  }
+
+  counts = beats_open(holds_at(run, station))
+  delays = counts.map((step, beats) => Delay { step, change: run.plan.change(step), beats })
   delays.sorted_by(delay => -delay.beats)
 }
 
@@ -108,6 +165,7 @@ pub fn Report.new(log: Journal) -> Report {
     station.station == at
       and station.name == log.plan.stations[at].name
       and are_spans_at(station.spans, progress, at)
+      and are_delays_at(station.delays, progress, at)
   }
 
   run = log.replay()

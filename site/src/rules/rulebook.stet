@@ -78,8 +78,10 @@ pub spec fn Call.waited_for(self, step: Step, plan: Plan) -> Bool {
   @held_by == step.station and plan.calls_for(step) and not @done.has(step)
 }
 
-spec fn Call.describes(self, beat: Beat, plan: Plan) -> Bool {
+pub spec fn Call.describes(self, beat: Beat, plan: Plan) -> Bool {
   if beat.moves != @moves { return false }
   hold = beat.hold else return @held_by is none
-  @held_by == hold.station and every step: Step { hold.open.has(step) == @waited_for(step, plan) }
+  @held_by == hold.station and every step: Step {
+    hold.open.count_of(step) == if @waited_for(step, plan) { 1 } else { 0 }
+  }
 }

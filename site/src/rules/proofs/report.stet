@@ -26,3 +26,16 @@ proof fn holds_add_up(stations: [StationReport], calls: [Call]) {
 
   if stations.size > 0 { holds_add_up(stations[..stations.size - 1], calls) }
 }
+
+proof fn waits_agree(beats: [Beat], calls: [Call], work: Plan, station: Size, step: Step) {
+  require beats.size == calls.size
+  require every at, call in calls { call.describes(beats[at], work) }
+  claim times_open(
+    beats.filter_map(beat => beat.hold).filter(hold => hold.station == station),
+    step,
+  ) == calls.count(call => step.station == station and call.waited_for(step, work))
+
+  if calls.size > 0 {
+    waits_agree(beats[..beats.size - 1], calls[..calls.size - 1], work, station, step)
+  }
+}
