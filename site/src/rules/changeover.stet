@@ -130,6 +130,11 @@ pub fn Changeover.next_hold(self) -> Hold? {
 pub fn Changeover.is_finished(self) -> Bool {
   claim result == (@belt.first_new_place() >= @plan.stations.size)
 
+  // A changeover is never called complete with work left undone.
+  claim if result {
+    every step: Step { @done.has(step) == @plan.calls_for(step) }
+  }
+
   @belt.slot(@plan.stations.size) is :new_unit(_)
 }
 
@@ -162,6 +167,19 @@ pub fn Changeover.beats_held(self) -> Int {
 pub type Status = running_old | changing | blocking | ready | running_new
 
 pub fn Changeover.status(self, station: Size) -> Status {
+  spec is_empty = @belt.first_new_place() < station < @belt.last_old_place()
+  spec has_work = any step: Step {
+    step.station == station and @plan.calls_for(step) and not @done.has(step)
+  }
+
+  claim match result {
+    :running_old => station >= @belt.last_old_place()
+    :changing => is_empty and has_work and station > @belt.first_new_place() + 1
+    :blocking => is_empty and has_work and station == @belt.first_new_place() + 1
+    :ready => is_empty and not has_work
+    :running_new => station <= @belt.first_new_place() and not has_work
+  }
+
   match @belt.slot(station) {
     :old_unit(_) => :running_old
     :new_unit(_) => :running_new
