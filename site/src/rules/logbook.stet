@@ -1,6 +1,6 @@
 // The changeover that's open, and the ones before it.
 import json { Json }
-import ./journal { Journal }
+import ./journal { Entry, Journal }
 
 // A browser's storage is small, and a long line's record takes about 100 KB of it.
 const most_kept = 10
@@ -13,14 +13,50 @@ pub data Logbook is Json { open: Record? = none, closed: List<Record> = [] }
 pub fn Logbook.start(edit self, journal: Journal, now: Moment) {
   // Starting twice, as from two tabs, never wipes out a changeover that's under way.
   claim if old @open is not none { self == old self } else { @open?.journal == journal }
+  claim @closed == old @closed
 
   if @open is not none { return }
   number = (@closed.first()?.number else 0) + 1
   @open = Record { number, started: now, journal }
 }
 
+// Whether this is `was` with just the open changeover's entries replaced.
+spec fn Logbook.differs_by_entries(self, was: Logbook, entries: [Entry]) -> Bool {
+  before = was.open else return self == was
+  after = @open else return false
+  @closed == was.closed
+    and after.journal.entries == entries
+    and Record { ..after, journal: Journal { ..after.journal, entries: before.journal.entries } }
+      == before
+}
+
+pub fn Logbook.record(edit self, entry: Entry) {
+  claim if old @open is some(open) and open.journal.progress().allows(entry) {
+    @differs_by_entries(old self, open.journal.entries + [entry])
+  } else {
+    self == old self
+  }
+
+  if edit @open is some(open) { open.journal.record(entry) }
+}
+
+pub fn Logbook.undo(edit self) {
+  spec entries = old @open?.journal.entries else []
+  claim @differs_by_entries(old self, entries[..max(0, entries.size - 1)])
+
+  if edit @open is some(open) { open.journal.undo() }
+}
+
 // One that's closed before its first beat has nothing to report, and isn't kept.
 pub fn Logbook.close(edit self) {
+  claim @open is none
+  claim if old @open is some(open) {
+    all = if open.journal.entries.has(:beat) { [open] + old @closed } else { old @closed }
+    @closed == all[..min(10, all.size)]
+  } else {
+    @closed == old @closed
+  }
+
   record = @open.take() else return
   if record.journal.entries.has(:beat) { @closed.insert(0, record) }
   @closed.truncate(most_kept)

@@ -30,13 +30,13 @@ pub fn start() {
 pub fn record(entry: Entry) {
   @is_crew_working = false
   if edit @rehearsal is some(practice) { return practice.record(entry) }
-  @store.change(saved => if edit saved.open is some(open) { open.journal.record(entry) })
+  @store.change(saved => saved.record(entry))
 }
 
 pub fn undo() {
   @is_crew_working = false
   if edit @rehearsal is some(practice) { return practice.undo() }
-  @store.change(saved => if edit saved.open is some(open) { open.journal.undo() })
+  @store.change(saved => saved.undo())
 }
 
 pub fn close() {

@@ -113,3 +113,41 @@ test "the prompt says what the next beat does, and only the new model's washers 
   expect tab.is_visible("The first Cascade 9 kg enters Cabinet on the next beat.")
   expect tab.count(css(".first-new .washer.new")) == 1 and tab.count(css(".washer.new")) == 2
 }
+
+test "nothing that's done in a rehearsal reaches another tab's real changeover" {
+  practice = open_tab("/")
+  practice.click("Watch a rehearsal")
+  real = start()
+  real.click("Next beat")
+  saved = real.stored(:unsent, "logbook")
+  expect saved is not none
+  for button in ["Next beat", "Next beat", "Undo", "Fetch Tub cradle at Drum"] {
+    practice.click(button)
+    expect real.stored(:unsent, "logbook") == saved
+  }
+
+  expect tally(practice) == ["1", "0", "1 of 27"]
+  practice.click("Play")
+  wait(1m)
+  practice.click("End rehearsal")
+  expect real.stored(:unsent, "logbook") == saved and tally(practice) == ["1", "0", "0 of 27"]
+}
+
+test "the keys leave the line alone while a question is up" {
+  tab = start()
+  for button in ["Next beat", "Abandon"] { tab.click(button) }
+  tab.press(each("n", "ctrl+z"))
+  tab.click("Cancel")
+  expect tally(tab)[0] == "1"
+}
+
+test "a beat that can't be saved is reported, and is saved with the next" {
+  tab = start()
+  tab.set_storage_full(true)
+  tab.click("Next beat")
+  expect tab.is_visible("Your changes couldn't be saved on this device.")
+  tab.set_storage_full(false)
+  tab.click("Next beat")
+  tab.reload()
+  expect tally(tab)[0] == "2"
+}
