@@ -5,19 +5,27 @@ import ./journal { Entry, Journal }
 // A browser's storage is small, and a long line's record takes about 100 KB of it.
 const most_kept = 10
 
-pub data Record is Json { key number: Int, started: Moment, journal: Journal }
+// `incoming_id` finds the new model in the setups, even if it's renamed. Early records don't have
+// it.
+pub data Record is Json {
+  key number: Int,
+  started: Moment,
+  journal: Journal,
+  incoming_id: Int? = none,
+}
 
 // `closed` has the newest first.
 pub data Logbook is Json { open: Record? = none, closed: List<Record> = [] }
 
-pub fn Logbook.start(edit self, journal: Journal, now: Moment) {
+pub fn Logbook.start(edit self, journal: Journal, incoming_id: Int, now: Moment) {
   // Starting twice, as from two tabs, never wipes out a changeover that's under way.
   claim if old @open is not none { self == old self } else { @open?.journal == journal }
+  claim if old @open is none { @open?.incoming_id == incoming_id }
   claim @closed == old @closed
 
   if @open is not none { return }
   number = (@closed.first()?.number else 0) + 1
-  @open = Record { number, started: now, journal }
+  @open = Record { number, started: now, journal, incoming_id }
 }
 
 // Whether this is `was` with just the open changeover's entries replaced.

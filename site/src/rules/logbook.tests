@@ -8,7 +8,11 @@ test "the newest changeovers are kept, apart from those that had no beats" {
 
   var book = Logbook {}
   for count in 1..=33 {
-    book.start(Journal { ..blank, entries: if count < 33 { [:beat] } else { [] } }, Moment.epoch())
+    book.start(
+      Journal { ..blank, entries: if count < 33 { [:beat] } else { [] } },
+      2,
+      Moment.epoch(),
+    )
     book.close()
   }
 

@@ -48,3 +48,10 @@ test "choosing models never loses one, or changes over from one to itself" (
     expect setups.models().map(model => model.name) == ["A", "B", "C", "D"]
   }
 }
+
+test "a line that replaces another keeps each model's values, under the id that its name had" {
+  var setups = Setups("B", "Z")
+  setups.replace_with(one_item("12", "14"))
+  expect setups.models().map(model => (model.id, "{model.name}")) == [(1, "B"), (5, "A")]
+  expect values(setups) == ["14", "12"] and setups.outgoing.name == "A"
+}

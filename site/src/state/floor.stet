@@ -22,8 +22,8 @@ pub live is_plan_outdated =
   @active is some(active) and (active.plan != planner.work or active.pacing != planner.pacing)
 
 pub fn start() {
-  (upcoming, now) = (planner.upcoming, Clock.now())
-  @store.change(saved => saved.start(upcoming, now))
+  (upcoming, incoming_id, now) = (planner.upcoming, planner.line.incoming.id, Clock.now())
+  @store.change(saved => saved.start(upcoming, incoming_id, now))
 }
 
 // In a rehearsal, doing anything by hand takes over from the crew.
@@ -40,9 +40,10 @@ pub fn undo() {
 }
 
 pub fn close() {
-  run = (@book.open else return).journal.replay()
+  open = @book.open else return
+  run = open.journal.replay()
   @store.change(saved => saved.close())
-  if run.is_finished() { planner.start_next_from(run.plan.incoming) }
+  if run.is_finished() { planner.start_next_from(open.incoming_id, run.plan.incoming) }
 }
 
 pub fn rehearse() {

@@ -39,7 +39,12 @@ pub fn set_beat_seconds(seconds: BeatSeconds) {
   @store.change(draft => draft.pacing.beat_seconds = seconds)
 }
 
-fn save(edited: Setups) { @store.change(draft => draft.setups = edited) }
+// An open changeover remembers a model's id, so not even Undo may free one for another model.
+fn save(edited: Setups) {
+  @store.change(draft => {
+    draft.setups = Setups { ..edited, next_id: max(edited.next_id, draft.setups.next_id) }
+  })
+}
 
 // Makes one edit that can be undone. Returns false, and says why, if it would repeat a name.
 pub fn change(make_change: fn(edit Setups)) -> ignorable Bool {
@@ -84,8 +89,12 @@ pub fn add_station(name: Name) {
 }
 
 // Once a changeover is complete, its new model is the one that the next has to change from.
-pub fn start_next_from(model_name: Str) {
-  id = @line.models().first_where(model => model.name == model_name)?.id else return
-  change(edited => edited.choose_outgoing(id))
-  toasts.show("The line now builds {model_name}, so the next changeover starts from that.")
+pub fn start_next_from(id: Int?, name: Str) {
+  model = @line.find_model(id, name) else {
+    toasts.show("The line now builds {name}, which is no longer in the setups.", kind: :warning)
+    return
+  }
+
+  change(edited => edited.choose_outgoing(model.id))
+  toasts.show("The line now builds {model.name}, so the next changeover starts from that.")
 }

@@ -31,3 +31,8 @@ pub fn planned_changes(tab: BrowserTab) -> List<Text> {
   tab.click("Plan")
   tab.texts(css(".fit .words"))
 }
+
+pub fn import_csv(tab: BrowserTab, contents: [u8]) {
+  tab.add_file("line.csv", "text/csv", contents)
+  tab.type("Import CSV", "line.csv")
+}

@@ -1,5 +1,5 @@
-import test_tabs { css }
-import ./helpers { enter, open_screen, planned_changes }
+import test_tabs { BrowserTab, css }
+import ./helpers { enter, import_csv, open_screen, planned_changes }
 
 with test_tabs
 
@@ -69,4 +69,48 @@ test "a model's long name leaves room for the items' names" {
   enter(tab, "Name of model Brook 7 kg", "Brook export edition ".repeat(5))
   tab.click("Done")
   expect tab.bounding_box("Name of Side panels").width > 120.0
+}
+
+fn import_models(tab: BrowserTab, names: Str) {
+  import_csv(tab, "Station,Kind,Item,Seconds,{names}\nPacking")
+}
+
+// Starts to change over from A to B, and goes back to the setups.
+fn start_a_to_b() -> BrowserTab {
+  tab = open_screen("Setups")
+  import_models(tab, "A,B,C")
+  for button in ["Line", "Start changeover", "Setups"] { tab.click(button) }
+  tab
+}
+
+// Returns the title of the changeover that's offered next.
+fn finish(tab: BrowserTab) -> Text {
+  tab.click("Line")
+  for _ in 0..4 { tab.click("Next beat") }
+  tab.click("Close changeover")
+  tab.texts(css("h1"))[0]
+}
+
+test "the next changeover starts from the new model, even if another has taken its name" {
+  tab = start_a_to_b()
+  tab.click("Add or rename models")
+  enter(tab, "Name of model B", "B 2027")
+  if each(false, true) { enter(tab, "Name of model C", "B") }
+  tab.click("Done")
+  expect finish(tab) == "B 2027 → A"
+}
+
+test "the next changeover starts from the new model, even if it's been imported in another column" {
+  tab = start_a_to_b()
+  if each(false, true) { import_models(tab, "X,Y") }
+  import_models(tab, "A,C,B")
+  expect finish(tab) == "B → C"
+}
+
+test "if the new model has gone from the setups, no other is mistaken for it" {
+  tab = start_a_to_b()
+  if each(false, true) { tab.click("Undo") }
+  import_models(tab, "X,Y,Z")
+  expect finish(tab) == "X → Y"
+  expect tab.is_visible("The line now builds B, which is no longer in the setups.")
 }

@@ -10,7 +10,7 @@ import ../rules/spreadsheet
 import ../state/planner
 
 fn replace_setups(replacement: Setups, news: Str) {
-  if planner.change(line => line = replacement) {
+  if planner.change(line => line.replace_with(replacement)) {
     toasts.show("{news} Undo brings back what was here.", kind: :success)
   }
 }

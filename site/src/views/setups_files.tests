@@ -1,12 +1,7 @@
-import test_tabs { BrowserTab, css }
-import ./helpers { open_screen, planned_changes }
+import test_tabs { css }
+import ./helpers { import_csv, open_screen, planned_changes }
 
 with test_tabs
-
-fn import_csv(tab: BrowserTab, contents: [u8]) {
-  tab.add_file("line.csv", "text/csv", contents)
-  tab.type("Import CSV", "line.csv")
-}
 
 test "an exported line comes back whole" {
   tab = open_screen("Setups")
