@@ -36,7 +36,17 @@ pub data Setups is Json {
   next_id: Int,
 }
 
-pub fn name_from(typed: Str) -> Name? { Name.of(unicode.trim(typed)) }
+// A stray space would make two texts differ that look the same on the page.
+fn without_stray_spaces(typed: Str) -> Text {
+  var spaced = ""
+  for char in unicode.nfc(unicode.trim(typed)).chars {
+    spaced.push_char(if char.is_space() { ' ' } else { char })
+  }
+
+  spaced.words().list().join(" ")
+}
+
+pub fn name_from(typed: Str) -> Name? { Name.of(without_stray_spaces(typed)) }
 
 pub fn is_same_name(a: Str, b: Str) -> Bool { unicode.name_key(a) == unicode.name_key(b) }
 
@@ -47,14 +57,9 @@ pub fn Item.value(self, model: Model) -> Text {
   @values.get(model.id) else ""
 }
 
-// A stray space would make two equal values differ. Case is kept, since mA isn't MA.
+// Case is kept, since mA isn't MA.
 pub fn Item.set_value(edit self, model: Model, typed: Str) {
-  var spaced = ""
-  for char in unicode.nfc(unicode.trim(typed)).chars {
-    spaced.push_char(if char.is_space() { ' ' } else { char })
-  }
-
-  @values[model.id] = spaced.words().list().join(" ")
+  @values[model.id] = without_stray_spaces(typed)
 }
 
 pub fn Setups.new(outgoing: Name, incoming: Name) -> Setups {

@@ -36,3 +36,8 @@ test "a mistake is named, with its row" {
   expect reason("{header}Drum,Part,Bolt,-5").starts_with("Row 2 needs a whole number of seconds")
   expect reason("{header}Drum,Part,Bolt,5,1,5,2") == "Row 2 has more values than there are models."
 }
+
+test "a stray space doesn't split a station in two" {
+  line = read("{header}Final test,Part,Bolt,5,1,2\nFinal  test,Part,Nut,5,1,2")
+  expect line.stations.map(station => station.items.size) == [2]
+}

@@ -17,7 +17,7 @@ pub view NameField(name: Text, on.rename: Name, ...input) {
 // Adds something that needs only a name, which mustn't be one of those that are `taken`.
 pub view AddByName(noun: Str, taken: [Name], on.add: Name) {
   var typed = ""
-  live is_taken = taken.any(name => is_same_name(name, @typed))
+  live is_taken = name_from(@typed) is some(name) and taken.any(other => is_same_name(other, name))
 
   fn add() {
     on.add(name_from(@typed) else return)

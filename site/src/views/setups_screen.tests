@@ -83,3 +83,12 @@ test "editing the setups leaves a changeover that's under way alone" {
   for button in ["Setups", "Remove station", "Line"] { tab.click(button) }
   expect tab.texts(css(".gantry strong"))[0] == "Cabinet"
 }
+
+test "extra spaces inside a name don't make it a new one" {
+  tab = open_screen("Setups")
+  typed = each("Final  test", "Final\u{a0}test")
+  enter(tab, "New station", typed)
+  expect tab.is_visible("There's already a station with that name.")
+  enter(tab, "Station name", typed)
+  expect tab.value("Station name") == "Cabinet" and tab.count(css(".station")) == 8
+}
