@@ -29,8 +29,18 @@ pub fn write(line: Setups) -> Text {
   to_csv(rows)
 }
 
+// This is whatever follows the first heading. A guess from the whole text could be misled by a
+// name.
+fn separator_of(text: Str) -> csv.Separator {
+  for byte in text.bytes {
+    if byte is ',' | ';' | '\t' | '|' { return byte }
+  }
+
+  ','
+}
+
 pub fn read(text: Str) -> Setups {
-  rows = csv.rows(text, csv.guess_separator(text)) catch e { fail Unreadable { reason: "{e}." } }
+  rows = csv.rows(text, separator_of(text)) catch e { fail Unreadable { reason: "{e}." } }
   var line = read_header(rows.first() else [])
   models = line.models()
   for at in 1..rows.size {

@@ -41,3 +41,35 @@ test "a stray space doesn't split a station in two" {
   line = read("{header}Final test,Part,Bolt,5,1,2\nFinal  test,Part,Nut,5,1,2")
   expect line.stations.map(station => station.items.size) == [2]
 }
+
+test "any of four separators is read, whatever others the names have" {
+  cells: List<Text> = ["Station", "Kind", "Item", "Seconds", `"a;b;c;d;e;f;g;h"`, `"1,2|3"`]
+  line = read(cells.join(each(",", ";", "\t", "|")))
+  expect line == Setups("a;b;c;d;e;f;g;h", "1,2|3")
+  expect read(write(line)) == line
+}
+
+expect reason(`"Station`) == "a quote isn't closed, on line 1."
+
+const awkward: List<Text> = [",", ";", "|", `"`, "'", "=", "-", "@", "0", "true", " ", "\n", "é"]
+
+fn awkward_text(picks: [u8]) -> Text { picks.map(pick => awkward[pick % awkward.size]).join("") }
+
+test "three models' setups read back exactly, whatever their names and values are" (
+  name_picks: List<u8>,
+  value_picks: List<u8>,
+  kind: Kind,
+  seconds: WorkSeconds,
+) {
+  name = name_from(awkward_text(name_picks)) else return
+  var line = Setups(name, "Second")
+  third = line.add_model("Third")
+  station = line.add_station(name)
+  value = awkward_text(value_picks)
+  line.add_item(station, kind, name, seconds, [
+    (line.outgoing, value),
+    (line.incoming, ""),
+    (third, "{value}3"),
+  ])
+  expect read(write(line)) == line
+}
