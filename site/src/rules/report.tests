@@ -64,3 +64,10 @@ test "the stations' figures add up, whatever the supervisor does" (choices: List
     expect station.delays.is_empty() == (station.spans.holding == 0)
   }
 }
+
+test "a tie among three stations is counted, and not spelled out" {
+  var report = report_of(drum_holds_once)
+  for edit station in report.stations { station.spans.holding = 1 }
+  expect report.headline() == "3 stations tied for the longest hold"
+  expect report.culprits().map(station => station.name) == ["Drum", "Wiring", "Door"]
+}

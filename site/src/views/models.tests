@@ -114,3 +114,18 @@ test "if the new model has gone from the setups, no other is mistaken for it" {
   expect finish(tab) == "X → Y"
   expect tab.is_visible("The line now builds B, which is no longer in the setups.")
 }
+
+test "an abandoned changeover leaves the models as they were" {
+  tab = start_a_to_b()
+  for button in ["Line", "Next beat", "Abandon", "Abandon it"] { tab.click(button) }
+  expect tab.texts(css("h1")) == ["A → B"] and tab.is_visible("Start changeover")
+}
+
+test "a changeover that was saved without its model's id still finds that by name" {
+  tab = start_a_to_b()
+  saved = tab.stored(:unsent, "logbook") else panic("it wasn't saved")
+  expect saved.contains("incoming_id")
+  tab.store(:unsent, "logbook", saved.replace("incoming_id", "unknown"))
+  tab.reload()
+  expect finish(tab) == "B → A"
+}

@@ -1,5 +1,5 @@
 import test_tabs { BrowserTab, css }
-import ./helpers { open_screen, ready_cabinet, start }
+import ./helpers { enter, open_screen, ready_cabinet, start }
 
 with test_tabs
 
@@ -63,4 +63,17 @@ test "an earlier changeover's report is kept" {
   tab.type(css("select"), "1. Brook 7 kg → Cascade 9 kg")
   expect tab.texts(css("h1")) == ["Suspension held up the line longest"]
   expect tab.has_text(css("hgroup p"), "Abandoned")
+}
+
+test "a report's times go by the beat that its changeover started with" {
+  tab = open_screen("Plan")
+  enter(tab, "Seconds per beat", "100")
+  for button in ["Line", "Start changeover", "Next beat", "Next beat", "Hold a beat", "Plan"] {
+    tab.click(button)
+  }
+
+  enter(tab, "Seconds per beat", "7")
+  tab.click("Report")
+  expect tab.texts(css("dd.muted"))[..2]
+    == ["5 min", "1 min 40 s, against a forecast of 3 min 20 s"]
 }
