@@ -45,6 +45,7 @@ pub fn Journal.replay(self) -> Changeover {
 
   var run = Changeover(@plan, @pacing.gap)
   for at, entry in @entries {
+    // The run agrees with the rulebook after every entry, and not just at the end.
     invariant rulebook.progress(@plan, @pacing.gap, @entries[..at]).describes(run)
 
     _ = apply(edit run, entry)

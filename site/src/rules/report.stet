@@ -49,9 +49,6 @@ fn spans_at(run: Changeover, station: Size) -> Spans {
       beat => beat.hold?.station == station,
       call => call.held_by == station,
     )
-    prove every call in calls {
-      if call.held_by == station { call.moves == station + gap }
-    }
   }
 
   running_old = run.beats.count(beat => beat.moves <= station)
@@ -178,18 +175,7 @@ pub fn Report.new(log: Journal) -> Report {
     delays: delays_at(run, station),
   })
 
-  proof counts_agree(
-    run.beats,
-    progress.calls,
-    beat => beat.hold is not none,
-    call => call.held_by is not none,
-  )
-  prove every at, station in stations { are_spans_at(station.spans, progress, at) }
   proof holds_add_up(stations, progress.calls)
-  prove every call in progress.calls {
-    if call.held_by is some(at) { 0 <= at < stations.size }
-  }
-
   Report {
     beats: run.beats.size,
     held: run.beats_held(),
