@@ -15,23 +15,49 @@ The first visit has a made-up line of eight stations. Press **Watch a rehearsal*
 1. **Setups.** The planner puts the stations in order, and enters each model's fixtures, parts and settings, with the time that each takes to change. Setups can also go to and from a spreadsheet, as CSV.
 2. **Plan.** This lists what can be fetched early and what needs the station empty. A chart forecasts the output that each width of gap would lose.
 3. **Line.** The supervisor calls one beat at a time, by the button or the N key, and ticks off steps as the gap passes. Undo takes back a mistaken beat or tick.
-4. **Report.** This ranks the stations that held up the line, lists the steps that they still had open, and draws the changeover beat by beat. The last ten closed changeovers are kept.
+4. **Report.** This ranks the stations that held up the line, lists the steps that they still had open, and draws the changeover beat by beat. The last ten closed changeovers are kept, apart from any that had no beats.
 
 ## Its rules
 
-These are proved, for every line and every order of beats and ticks. The claims are in site/src/rules.
+### Proved
+
+These hold for every line, every gap and every order of beats and ticks. The claims are in site/src/rules.
 
 | Rule | File |
 |-|-|
 | Each item whose value differs between the models gives one change at its station, and nothing else gives any. | plan.stet |
+| Each change has one step that needs the station empty. It also has one to fetch early if it brings a new fixture or part, and not otherwise. | plan.stet |
 | No change is ticked off at a station before the last old unit has left it. That goes for parts and settings as well as fixtures. | changeover.stet |
-| No new unit is in a station that has a step left to do. | changeover.stet |
-| Nothing that has a fetching step is fitted before it's fetched. | changeover.stet |
+| No new unit is in a station that has a step left to do, and no changeover is complete with a step left. | changeover.stet |
+| No new fixture or part is fitted before it's fetched. | changeover.stet |
 | The rules don't jam the line. What's needed can always be fetched, and then fitted once its station is empty. Until the changeover is complete, a beat moves the line unless the station in front of the first new unit has a step left. | changeover.stet |
-| Units keep their exact order. A move takes each one place forward, and none overtakes another or crosses the gap. | belt.stet |
-| Each held beat is charged to the station that wasn't ready. The report counts just those beats, and ranks the worst station first. | changeover.stet, report.stet |
+| A station counts as ready just when it's empty and has no step left. | changeover.stet |
+| Units keep their exact order. A move takes each one place forward, none overtakes another or crosses the gap, and the gap keeps its width. | belt.stet |
+| A saved changeover is rebuilt with its own plan and gap. Only a beat moves the line, and a tick or an untick changes only its own step. Each is recorded if the rules allow it, and otherwise changes nothing. | journal.stet |
+| Undo takes back exactly the last beat, tick or untick that was recorded. | journal.stet |
+| Beats, ticks and Undo leave the open changeover's plan and the closed changeovers alone. Starting again never replaces one that's open. Closing keeps the last ten that had a beat. | logbook.stet |
+| The report charges each held beat to the station that wasn't ready, and ranks the worst station first. The stations' holds add up to its total. | report.stet |
+| The report's counts of beats and of lost units, each station's beats in the timeline, and the steps that the line waited for, with the beats that each was open, are those of the journal. | report.stet |
 
-The rest is only tested: tidying what's typed, which changes need fetching, the steps' wording, the forecast (against a simulated crew, on generated lines), the report's other figures, editing, CSV, saving, Undo, and all that the page draws. The page knows only what's been ticked, and can't tell whether the work was really done.
+Three definitions say what those words mean, and are worth reading against the brief: `Plan.calls_for` in plan.stet has which steps there are, `last_old_place` and `first_new_place` in belt.stet have where the units are, and rulebook.stet has what each beat and tick does. The page never runs them, and they call none of its code.
+
+### Where the proofs stop
+
+- They begin at the setups or the journal that a function is given, and end at the value that it returns. No claim covers site/src/state or site/src/views: that a button sends the right entry, that Start passes on the plan and gap on screen, or that the page draws what it's given.
+- They're about calls that return. Only `Belt.slot` is also proved never to panic.
+- A journal that's been edited by hand can have entries that the rules refuse. Those do nothing, and so does the Undo that removes one.
+- The page knows only what's been ticked, and can't tell whether the work was really done.
+
+### Checked as the page runs
+
+The limits on the gap and on seconds, and that a name isn't blank, are checked on what's typed, imported or read from storage. Each edit and import is checked for a repeated name.
+
+### Only tested
+
+- The Line and Report screens, against a plain model of the belt, through whole changeovers with two tabs, reloads and Undo. The tabs take turns: a browser's storage has no lock, so if two save within a few milliseconds, one entry may be lost.
+- Editing, against a plain sheet, and CSV, by reading back generated setups.
+- The forecast, against a simulated crew on generated lines.
+- By examples: tidying what's typed, all wording, the report's headline, times and download, the order of tied stations, saving, that a rehearsal isn't saved, which model the next changeover starts from, and the rest of what the page draws.
 
 ## Where the brief was silent
 
@@ -39,8 +65,8 @@ The rest is only tested: tidying what's typed, which changes need fetching, the 
 - A hold is counted only when the supervisor calls a beat while the line is blocked. Times in the report are beats multiplied by the seconds per beat, and don't come from a clock.
 - New fixtures and parts are fetched early. Every swap, removal and setting waits for the station to be empty.
 - Values are compared as text. Extra spaces don't count, but case does, since mA isn't MA. A blank means that the model doesn't use the item, and a new item starts blank for any models that aren't on screen.
-- A changeover keeps the plan that it started with, whatever is edited later. Closing a complete one makes its new model the one to change from next.
-- Two models, two stations, or two items at one station can't share a name.
+- A changeover keeps the plan that it started with, whatever is edited later. Closing a complete one makes its new model the one to change from next, even if that's been renamed or imported again. If it's gone from the setups, the page says so and leaves them alone.
+- Two models, two stations, or two items at one station can't share a name, whatever its case or spacing.
 
 ## The code
 
