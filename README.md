@@ -36,6 +36,7 @@ These hold for every line, every gap and every order of beats and ticks. The cla
 | A saved changeover is rebuilt with its own plan and gap. Only a beat moves the line, and a tick or an untick changes only its own step. Each is recorded if the rules allow it, and otherwise changes nothing. | journal.stet |
 | Undo takes back exactly the last beat, tick or untick that was recorded. | journal.stet |
 | Beats, ticks and Undo leave the open changeover's plan and the closed changeovers alone. Starting again never replaces one that's open. Closing keeps the last ten that had a beat. | logbook.stet |
+| The last complete changeover is found among those that are kept, and so are just the stations at which an abandoned one has made a change since. | leftovers.stet |
 | The report charges each held beat to the station that wasn't ready, and ranks the worst station first. The stations' holds add up to its total. | report.stet |
 | The report's counts of beats and of lost units, each station's beats in the timeline, and the steps that the line waited for, with the beats that each was open, are those of the journal. | report.stet |
 
@@ -66,6 +67,7 @@ The limits on the gap and on seconds, and that a name isn't blank, are checked o
 - New fixtures and parts are fetched early. Every swap, removal and setting waits for the station to be empty.
 - Values are compared as text. Extra spaces don't count, but case does, since mA isn't MA. A blank means that the model doesn't use the item, and a new item starts blank for any models that aren't on screen.
 - A changeover keeps the plan that it started with, whatever is edited later. Closing a complete one makes its new model the one to change from next, even if that's been renamed or imported again. If it's gone from the setups, the page says so and leaves them alone.
+- A plan takes it that every station is set up for the model to change from. Plan and Line warn if the last complete changeover was to another model, or if an abandoned one has since changed a station. The warning doesn't stop a changeover or add steps to it.
 - Two models, two stations, or two items at one station can't share a name, whatever its case or spacing.
 
 ## The code

@@ -8,6 +8,7 @@ import ../state/planner
 import ../state/screens
 import ./checklists { Checklists }
 import ./conveyor { Conveyor }
+import ./leftover_warning { LeftoverWarning }
 
 pub view LineScreen() {
   live shown = floor.active else planner.upcoming
@@ -28,6 +29,7 @@ pub view LineScreen() {
   }
   <Conveyor run={@run}/>
   if floor.active is none {
+    <LeftoverWarning/>
     <Briefing/>
   } else {
     <Controls run={@run} can_undo={not @shown.entries.is_empty()}/>
