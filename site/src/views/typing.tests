@@ -1,6 +1,6 @@
 // A field saves when it's left, and a lot can happen before that.
-import test_tabs
-import ./helpers { open_screen }
+import test_tabs { BrowserTab, css, role }
+import ./helpers { import_csv, open_screen }
 
 with test_tabs
 
@@ -9,4 +9,45 @@ test "a value that's typed outlasts a reload, even without Enter" {
   tab.type("Clinch force for Cascade 9 kg", "35 kN")
   tab.reload()
   expect tab.value("Clinch force for Cascade 9 kg") == "35 kN"
+}
+
+fn open_fields(buttons: [Text]) -> BrowserTab {
+  tab = open_screen(buttons[0])
+  for button in buttons[1..] { tab.click(button) }
+  tab
+}
+
+// Finds each field that saves by itself, with no button to press, so that a new one is tested too.
+fn self_saving_fields(tab: BrowserTab) -> List<Text> {
+  labels = tab.screen().split('<').list()[1..].map(field => "{field.cut(':').0}")
+  labels.filter(label => {
+    tab.focus(role(:field, label))
+    tab.count(css("input:focus")) == 1 and tab.count(css("form input:focus")) == 0
+  })
+}
+
+const ways_to_fields: List<List<Text>> = [["Setups"], ["Setups", "Add or rename models"], ["Plan"]]
+
+type Leaving = reload | close | hide
+
+test "every field keeps what's typed in it, however the page is left" {
+  set_time_limit(120s)
+  buttons = ways_to_fields[each(0..ways_to_fields.size)]
+  leaving = each(Leaving.reload, :close, :hide)
+  witness = open_screen("Setups")
+  import_csv(witness, "Station,Kind,Item,Seconds,A,B\nDrum,Part,Bolt,5,M6,M8")
+  for button in buttons { witness.click(button) }
+  count = self_saving_fields(witness).size
+  expect count >= 2
+  for at in 0..count {
+    tab = open_fields(buttons)
+    tab.type(self_saving_fields(tab)[at], "{70 + at}")
+    match leaving {
+      :reload => tab.reload()
+      :close => tab.close()
+      :hide => tab.hide()  // A phone may then discard it, with no further event.
+    }
+
+    expect witness.value(self_saving_fields(witness)[at]) == "{70 + at}"
+  }
 }
