@@ -12,6 +12,17 @@ import ./views/plan_screen { PlanScreen }
 import ./views/report_screen { ReportScreen }
 import ./views/setups_screen { SetupsScreen }
 
+// A field saves on `change`, which a browser doesn't send if the page goes while it has the focus.
+// So this sends it, for which each such field needs an id.
+task save_typing {
+  loop {
+    await Window.wait_for(["pagehide", "visibilitychange"])
+    for (id, has_focus) in Window.find("input[id]", "id") {
+      if has_focus { Window.report_change(id) }
+    }
+  }
+}
+
 view Page() {
   <div on.keydown={keys.press(event)}>
     <header class="top-bar">

@@ -46,11 +46,12 @@ pub view GapChart(work: Plan, pacing: Pacing) {
       <div class="fields">
         <label>
           "Empty slots"
-          <input inputmode="numeric" value={pacing.gap} on.change={planner.set_gap(value)}/>
+          <input id="gap" inputmode="numeric" value={pacing.gap} on.change={planner.set_gap(value)}/>
         </label>
         <label>
           "Seconds per beat"
           <input
+            id="beat-seconds"
             inputmode="numeric"
             value={pacing.beat_seconds}
             on.change={planner.set_beat_seconds(value)}

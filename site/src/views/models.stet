@@ -62,6 +62,7 @@ view ModelList(on.close) {
 view ModelRow(model: Model) {
   <div class="model-row">
     <NameField
+      id="model-{model.id}"
       aria-label="Name of model {model.name}"
       name={model.name}
       on.rename={planner.change(line => line.rename_model(model.id, value))}

@@ -12,6 +12,7 @@ pub view StationEditor(station: Station) {
   <section class="panel" id="station-editor">
     <header>
       <NameField
+        id="station-name"
         class="station-title"
         aria-label="Station name"
         name={station.name}
@@ -60,6 +61,7 @@ view Items(items: List<Item>) {
 view Cell(item: Item, field: Str) {
   match field {
     "name" => <NameField
+      id="name-{item.id}"
       class="cell"
       aria-label="Name of {item.name}"
       name={item.name}
@@ -76,6 +78,7 @@ view Cell(item: Item, field: Str) {
     "outgoing" => <ValueField item={item} model={planner.line.outgoing}/>
     "incoming" => <ValueField item={item} model={planner.line.incoming}/>
     "seconds" => <input
+      id="seconds-{item.id}"
       class="cell"
       aria-label="Seconds to change {item.name}"
       inputmode="numeric"
@@ -95,6 +98,7 @@ view Cell(item: Item, field: Str) {
 
 view ValueField(item: Item, model: Model) {
   <input
+    id="value-{item.id}-{model.id}"
     class="cell"
     class.differs={plan.change_of(item, planner.line.outgoing, planner.line.incoming) is not none}
     aria-label="{item.name} for {model.name}"

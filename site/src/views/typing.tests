@@ -21,6 +21,9 @@ fn open_fields(buttons: [Text]) -> BrowserTab {
 fn self_saving_fields(tab: BrowserTab) -> List<Text> {
   labels = tab.screen().split('<').list()[1..].map(field => "{field.cut(':').0}")
   labels.filter(label => {
+    is_behind_dialog =
+      tab.is_visible(role(:dialog)) and not tab.is_visible(css("dialog [aria-label=\"{label}\"]"))
+    if is_behind_dialog { return false }
     tab.focus(role(:field, label))
     tab.count(css("input:focus")) == 1 and tab.count(css("form input:focus")) == 0
   })
