@@ -54,3 +54,11 @@ test "every field keeps what's typed in it, however the page is left" {
     expect witness.value(self_saving_fields(witness)[at]) == "{70 + at}"
   }
 }
+
+test "a value that's half typed isn't saved for the other model after a swap" {
+  (tab, other) = (open_screen("Setups"), open_screen("Setups"))
+  tab.type("Clinch force for Cascade 9 kg", "35 kN")
+  other.click("Swap the models")
+  tab.press("enter")
+  expect other.value("Clinch force for Brook 7 kg") == "32 kN"
+}
