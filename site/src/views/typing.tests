@@ -1,6 +1,6 @@
 // A field saves when it's left, and a lot can happen before that.
 import test_tabs { BrowserTab, css, role }
-import ./helpers { import_csv, open_screen }
+import ./helpers { enter, import_csv, open_screen }
 
 with test_tabs
 
@@ -61,4 +61,42 @@ test "a value that's half typed isn't saved for the other model after a swap" {
   other.click("Swap the models")
   tab.press("enter")
   expect other.value("Clinch force for Brook 7 kg") == "32 kN"
+}
+
+type Interruption = swap | choose_third | import_another
+
+fn interrupt(tab: BrowserTab, interruption: Interruption) {
+  match interruption {
+    :swap => tab.click("Swap the models")
+    :choose_third => tab.type("Change to", "C")
+    :import_another => import_csv(tab, "Station,Kind,Item,Seconds,A,B,C\nDoor,Part,Nut,5,M6,M6,M6")
+  }
+}
+
+fn exported(tab: BrowserTab) -> Text {
+  tab.click("Export CSV")
+  tab.downloads().last()?.text() else panic("nothing was exported")
+}
+
+test "what's typed goes where it was typed or nowhere, whatever another tab does meanwhile" {
+  set_time_limit(120s)
+  interruption = each(Interruption.swap, :choose_third, :import_another)
+  original = "Station,Kind,Item,Seconds,A,B,C\nDrum,Part,Bolt,5,M6,M6,M6"
+  other = open_screen("Setups")
+  import_csv(other, original)
+  for field in self_saving_fields(other) {
+    import_csv(other, original)
+    enter(other, field, "77")
+    interrupt(other, interruption)
+    if_in_time = exported(other)
+
+    import_csv(other, original)
+    tab = open_screen("Setups")
+    tab.type(field, "77")
+    interrupt(other, interruption)
+    if_dropped = exported(other)
+    tab.press("enter")
+    expect [if_in_time, if_dropped].has(exported(other))
+    tab.close()
+  }
 }
