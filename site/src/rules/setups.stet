@@ -88,6 +88,7 @@ pub fn Setups.find_model(self, id: Int?, name: Str) -> Model? {
 }
 
 // Takes on a whole other line. A model whose name is known keeps its id, and the rest get new ones.
+// So do all the stations and items, so that none is mistaken for one that was here before.
 pub fn Setups.replace_with(edit self, take line: Setups) {
   line.next_id = max(line.next_id, @next_id)
   var ids = Map<Int, Int>()
@@ -98,13 +99,16 @@ pub fn Setups.replace_with(edit self, take line: Setups) {
   line.outgoing.id = ids[line.outgoing.id]
   line.incoming.id = ids[line.incoming.id]
   for edit model in line.others { model.id = ids[model.id] }
-  for edit station in line.stations {
+  var stations = replace(edit line.stations, [])
+  for edit station in stations {
+    station.id = line.new_id()
     for edit item in station.items {
+      item.id = line.new_id()
       item.values = Map.of(item.values.keys(), id => (ids[id], item.values[id]))
     }
   }
 
-  self = line
+  self = Setups { ..line, stations }
 }
 
 // Models mostly resemble each other, so a new one starts as a copy of the outgoing one.

@@ -96,8 +96,10 @@ view Cell(item: Item, field: Str) {
   }
 }
 
+// The field starts over for another model, so that a half-typed value can't change columns.
 view ValueField(item: Item, model: Model) {
   <input
+    key={model.id}
     id="value-{item.id}-{model.id}"
     class="cell"
     class.differs={plan.change_of(item, planner.line.outgoing, planner.line.incoming) is not none}
