@@ -1,6 +1,6 @@
 // A tab that's been frozen can miss what another has saved, and go on showing what it had.
-import test_tabs
-import ./helpers { start, tally }
+import test_tabs { css, open_tab }
+import ./helpers { import_csv, open_screen, start, tally }
 
 with test_tabs
 
@@ -11,4 +11,48 @@ test "a tick meant for one changeover doesn't land in another" {
   tab.store(:unsent, "logbook", saved.replace("Side panels", "Rear panel"), is_heard: false)
   tab.click("Fetch Side panels at Cabinet")
   expect not tab.is_checked("Fetch Rear panel at Cabinet") and tally(tab)[2] == "0 of 27"
+}
+
+// Each of these saves something, and needs those before it.
+const line_presses: List<List<Text>> = [
+  ["Start changeover"],
+  ["Abandon", "Abandon it"],
+  ["Start changeover"],
+  ["Next beat"],
+  ["Undo"],
+  ["Next beat"],
+  ["Set Torque at Drum"],
+  ["Next beat"],
+  ["Next beat"],
+  ["Next beat"],
+  ["Close changeover"],
+]
+
+test "no press changes a changeover that the tab wasn't showing" {
+  at = each(0..line_presses.size)
+  elsewhere = open_tab("/", browser: "elsewhere")
+  for button in ["Start changeover", "Fetch Base pallet nest at Cabinet", "Next beat"] {
+    elsewhere.click(button)
+  }
+
+  unseen = elsewhere.stored(:unsent, "logbook")
+
+  tab = open_screen("Setups")
+  import_csv(tab, "Station,Kind,Item,Seconds,A,B\nDrum,Setting,Torque,5,1,2")
+  tab.click("Line")
+  for button in line_presses[..at].flat_map(buttons => buttons) { tab.click(button) }
+  draft = tab.stored(:unsent, "draft")
+  tab.store(:unsent, "logbook", unseen, is_heard: false)
+  for button in line_presses[at] { tab.click(button) }
+  expect tab.stored(:unsent, "logbook") == unseen and tab.stored(:unsent, "draft") == draft
+  expect tally(tab) == tally(elsewhere) and tab.has_text(css("body"), "Another tab")
+}
+
+test "no edit, Undo or Redo erases setups that the tab wasn't showing" {
+  tab = open_screen("Setups")
+  for button in ["Remove station", "Remove station", "Undo"] { tab.click(button) }
+  saved = tab.stored(:unsent, "draft") else panic("it wasn't saved")
+  tab.store(:unsent, "draft", saved.replace("Plumbing", "Pipes"), is_heard: false)
+  tab.click(each("Remove station", "Undo", "Redo"))
+  expect tab.texts(css(".station-name")).has("Pipes")
 }
