@@ -1,6 +1,7 @@
 // What's happening on the shop floor. A real changeover is saved in the browser. A rehearsal goes
 // by the same rules, but stays in this tab and is never saved.
 import storage
+import widgets/toasts
 import ../rules/crew
 import ../rules/journal { Entry, Journal }
 import ../rules/logbook { Logbook }
@@ -21,28 +22,45 @@ pub live active: Journal? = @rehearsal else @book.open?.journal
 pub live is_plan_outdated =
   @active is some(active) and (active.plan != planner.work or active.pacing != planner.pacing)
 
+// A press is about the changeover that's on screen. So if this tab has missed another's save, it
+// only catches up, and returns false.
+fn save(make_change: pure fn(edit Logbook)) -> ignorable Bool {
+  shown = copy @book
+  was_current = @store.change(saved => {
+    if saved != shown { return false }
+    make_change(edit saved)
+    true
+  })
+
+  if not was_current {
+    toasts.show("Another tab had moved on, so that wasn't recorded.", kind: :warning)
+  }
+
+  was_current
+}
+
 pub fn start() {
   (upcoming, incoming_id, now) = (planner.upcoming, planner.line.incoming.id, Clock.now())
-  @store.change(saved => saved.start(upcoming, incoming_id, now))
+  save(saved => saved.start(upcoming, incoming_id, now))
 }
 
 // In a rehearsal, doing anything by hand takes over from the crew.
 pub fn record(entry: Entry) {
   @is_crew_working = false
   if edit @rehearsal is some(practice) { return practice.record(entry) }
-  @store.change(saved => saved.record(entry))
+  save(saved => saved.record(entry))
 }
 
 pub fn undo() {
   @is_crew_working = false
   if edit @rehearsal is some(practice) { return practice.undo() }
-  @store.change(saved => saved.undo())
+  save(saved => saved.undo())
 }
 
 pub fn close() {
   open = @book.open else return
   run = open.journal.replay()
-  @store.change(saved => saved.close())
+  if not save(saved => saved.close()) { return }
   if run.is_finished() { planner.start_next_from(open.incoming_id, run.plan.incoming) }
 }
 

@@ -69,11 +69,13 @@ pub fn change_item(id: Int, make_change: fn(edit Item)) {
 }
 
 pub fn undo_edit() {
+  @store.read_again()
   var edited = copy @line
   if @history.undo(edit edited) { save(edited) }
 }
 
 pub fn redo_edit() {
+  @store.read_again()
   var edited = copy @line
   if @history.redo(edit edited) { save(edited) }
 }
