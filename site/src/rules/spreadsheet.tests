@@ -73,3 +73,8 @@ test "three models' setups read back exactly, whatever their names and values ar
   ])
   expect read(write(line)) == line
 }
+
+test "a zero-width space that was pasted with a value doesn't make a step" {
+  line = read("{header}Drum,Fixture,Cradle,180,TC-52,TC-52\u{200b}")
+  expect plan.derive(line).steps(:fit).is_empty()
+}
