@@ -55,3 +55,34 @@ test "a line that replaces another keeps each model's values, under the id that 
   expect setups.models().map(model => (model.id, "{model.name}")) == [(1, "B"), (5, "A")]
   expect values(setups) == ["14", "12"] and setups.outgoing.name == "A"
 }
+
+const unseen: List<Text> = [
+  "\u{ad}",
+  "\u{200b}",
+  "\u{200c}",
+  "\u{200d}",
+  "\u{200e}",
+  "\u{202a}",
+  "\u{202c}",
+  "\u{2060}",
+  "\u{fe0f}",
+  "\u{feff}",
+]
+
+test "what can't be seen never counts, wherever it is in a value or a name" (
+  picks: List<(u8, u8)>,
+) {
+  plain = each("", "TC-52", "540 mm white")
+  var pieces = List.filled_by(plain.size, at => "{Char(plain[at])}")
+  for (at, pick) in picks {
+    pieces.insert(at % (pieces.size + 1), unseen[pick % unseen.size])
+  }
+
+  expect values(one_item(plain, pieces.join(""))) == [plain, plain]
+  expect name_from(pieces.join("")) == Name.of(plain)
+}
+
+test "a character that shapes a Persian word or an emoji is kept" {
+  text = each("لباس\u{200c}شویی", "\u{2764}\u{fe0f}\u{200d}\u{1f525}")
+  expect values(one_item(text, ""))[0] == text
+}
