@@ -65,7 +65,7 @@ The limits on the gap and on seconds, and that a name isn't blank, are checked o
 - The belt moves as one piece, so a station that isn't ready holds the whole line. The gap is from 1 to 99 slots, and keeps its width.
 - A hold is counted only when the supervisor calls a beat while the line is blocked. Times in the report are beats multiplied by the seconds per beat, and don't come from a clock.
 - New fixtures and parts are fetched early. Every swap, removal and setting waits for the station to be empty.
-- Values are compared as text. Extra spaces don't count, but case does, since mA isn't MA. A blank means that the model doesn't use the item, and a new item starts blank for any models that aren't on screen.
+- Values are compared as text. Extra spaces and invisible characters are dropped as a value is entered, but case counts, since mA isn't MA. A blank means that the model doesn't use the item, and a new item starts blank for any models that aren't on screen.
 - A changeover keeps the plan that it started with, whatever is edited later. Closing a complete one makes its new model the one to change from next, even if that's been renamed or imported again. If it's gone from the setups, the page says so and leaves them alone.
 - A plan takes it that every station is set up for the model to change from. Plan and Line warn if the last complete changeover was to another model, or if an abandoned one has since changed a station. The warning doesn't stop a changeover or add steps to it.
 - If a tab has missed another's save, its next press on Line isn't recorded. It catches up, and says so.

@@ -36,17 +36,23 @@ pub data Setups is Json {
   next_id: Int,
 }
 
-// A stray space would make two texts differ that look the same on the page.
-fn without_stray_spaces(typed: Str) -> Text {
-  var spaced = ""
-  for char in unicode.nfc(unicode.trim(typed)).chars {
-    spaced.push_char(if char.is_space() { ' ' } else { char })
+// A stray space or an invisible character would make two texts differ that look the same on the
+// page.
+fn tidied(typed: Str) -> Text {
+  var kept = ""
+  for char in typed.chars {
+    // Outside ASCII, a joiner or a variation selector changes how the character before it is drawn.
+    is_shaping = char is '\u{200c}' | '\u{200d}' | '\u{fe00}'..='\u{fe0f}'
+        | '\u{e0100}'..='\u{e01ef}'
+      and kept.bytes.last() is some(0x80..=0xff)
+    if unicode.is_default_ignorable(char) and not is_shaping { continue }
+    kept.push_char(if char.is_space() { ' ' } else { char })
   }
 
-  spaced.words().list().join(" ")
+  unicode.nfc(kept.words().list().join(" "))
 }
 
-pub fn name_from(typed: Str) -> Name? { Name.of(without_stray_spaces(typed)) }
+pub fn name_from(typed: Str) -> Name? { Name.of(tidied(typed)) }
 
 pub fn is_same_name(a: Str, b: Str) -> Bool { unicode.name_key(a) == unicode.name_key(b) }
 
@@ -58,9 +64,7 @@ pub fn Item.value(self, model: Model) -> Text {
 }
 
 // Case is kept, since mA isn't MA.
-pub fn Item.set_value(edit self, model: Model, typed: Str) {
-  @values[model.id] = without_stray_spaces(typed)
-}
+pub fn Item.set_value(edit self, model: Model, typed: Str) { @values[model.id] = tidied(typed) }
 
 pub fn Setups.new(outgoing: Name, incoming: Name) -> Setups {
   Setups {
