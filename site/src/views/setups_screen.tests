@@ -92,3 +92,12 @@ test "extra spaces inside a name don't make it a new one" {
   enter(tab, "Station name", typed)
   expect tab.value("Station name") == "Cabinet" and tab.count(css(".station")) == 8
 }
+
+test "a name that an earlier version saved with a doubled space is still taken" {
+  tab = open_screen("Setups")
+  tab.click("Remove station")
+  saved = tab.stored(:unsent, "draft") else panic("it wasn't saved")
+  tab.store(:unsent, "draft", saved.replace("Final test", "Final  test"))
+  enter(tab, "Station name", "Final test")
+  expect tab.value("Station name") == "Suspension"
+}
