@@ -1,5 +1,5 @@
 import test_tabs { css, open_tab }
-import ./helpers { enter, open_screen, planned_changes, start }
+import ./helpers { enter, import_csv, open_screen, planned_changes, start }
 
 with test_tabs
 
@@ -100,4 +100,27 @@ test "a name that an earlier version saved with a doubled space is still taken" 
   tab.store(:unsent, "draft", saved.replace("Final test", "Final  test"))
   enter(tab, "Station name", "Final test")
   expect tab.value("Station name") == "Suspension"
+}
+
+test "however untidy the saved names are, just the edits that would repeat one are refused" {
+  space = each("  ", "\u{a0}", " \u{200b}")
+  tab = open_screen("Setups")
+  import_csv(tab, """
+    Station,Kind,Item,Seconds,A,X#1
+    Drum,Part,Bolt,5
+    Drum,Part,X#1,5
+    X#1
+    Twin 1
+    Twin#1
+    """)
+  saved = tab.stored(:unsent, "draft") else panic("it wasn't saved")
+  tab.store(:unsent, "draft", saved.replace("#", space))
+  for field in ["Station name", "Name of Bolt", "Name of model A"] {
+    if field == "Name of model A" { tab.click("Add or rename models") }
+    before = tab.stored(:unsent, "draft")
+    enter(tab, field, "x 1")
+    expect tab.stored(:unsent, "draft") == before
+    enter(tab, field, "X 2")
+    expect tab.stored(:unsent, "draft") != before
+  }
 }
