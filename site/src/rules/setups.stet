@@ -39,14 +39,15 @@ pub data Setups is Json {
 // A stray space or an invisible character would make two texts differ that look the same on the
 // page.
 fn tidied(typed: Str) -> Text {
-  var kept = ""
+  var kept = "", previous: Char = ' '
   for char in typed.chars {
     // Outside ASCII, a joiner or a variation selector changes how the character before it is drawn.
     is_shaping = char is '\u{200c}' | '\u{200d}' | '\u{fe00}'..='\u{fe0f}'
         | '\u{e0100}'..='\u{e01ef}'
-      and kept.bytes.last() is some(0x80..=0xff)
+      and previous > '\u{7f}'
     if unicode.is_default_ignorable(char) and not is_shaping { continue }
-    kept.push_char(if char.is_space() { ' ' } else { char })
+    previous = if char.is_space() { ' ' } else { char }
+    kept.push_char(previous)
   }
 
   unicode.nfc(kept.words().list().join(" "))
@@ -54,7 +55,10 @@ fn tidied(typed: Str) -> Text {
 
 pub fn name_from(typed: Str) -> Name? { Name.of(tidied(typed)) }
 
-pub fn is_same_name(a: Str, b: Str) -> Bool { unicode.name_key(a) == unicode.name_key(b) }
+// An earlier version saved names without tidying them.
+fn name_key(name: Str) -> Text { unicode.name_key(tidied(name)) }
+
+pub fn is_same_name(a: Str, b: Str) -> Bool { name_key(a) == name_key(b) }
 
 // This is empty if the model doesn't use the item.
 pub fn Item.value(self, model: Model) -> Text {
@@ -195,20 +199,24 @@ pub fn Setups.remove_item(edit self, id: Int) {
   for edit station in @stations { station.items.retain(item => item.id != id) }
 }
 
-fn first_repeat(names: [Name]) -> Name? {
+fn repeats_in(names: [Name]) -> List<Name> {
   var seen = Set<Text>()
-  for name in names {
-    if not seen.add(unicode.name_key(name)) { return name }
-  }
-
-  none
+  names.filter(name => not seen.add(name_key(name)))
 }
 
-// Finds a name that two models, two stations or two of a station's items share. That would leave
+// Lists the names that two models, two stations or two of a station's items share. That would leave
 // the crew unsure which one a step means.
-pub fn Setups.repeated_name(self) -> Name? {
+pub fn Setups.repeated_names(self) -> List<Name> {
   var groups = @stations.map(station => station.items.map(item => item.name))
   groups.push(@stations.map(station => station.name))
   groups.push(@models().map(model => model.name))
-  groups.filter_map(names => first_repeat(names)).first()
+  groups.flat_map(names => repeats_in(names))
+}
+
+// Finds a repeat that an edit has made. Setups that an earlier version saved may have some already.
+pub fn Setups.name_repeated_since(self, before: Setups) -> Name? {
+  (now, earlier) = (@repeated_names(), before.repeated_names())
+  now.first_where(
+    name => now.count(it => is_same_name(it, name)) > earlier.count(it => is_same_name(it, name))
+  )
 }

@@ -49,7 +49,7 @@ pub fn read(text: Str) -> Setups {
     }
   }
 
-  if line.repeated_name() is some(name) {
+  if line.repeated_names().first() is some(name) {
     fail Unreadable { reason: "A station lists {name} twice." }
   }
 

@@ -51,7 +51,7 @@ pub fn change(make_change: fn(edit Setups)) -> ignorable Bool {
   @store.read_again()
   var edited = copy @line
   make_change(edit edited)
-  if edited.repeated_name() is some(name) {
+  if edited.name_repeated_since(@line) is some(name) {
     toasts.show("The name {name} is already in use.", kind: :warning)
     return false
   }
