@@ -37,6 +37,11 @@ test "a mistake is named, with its row" {
   expect reason("{header}Drum,Part,Bolt,5,1,5,2") == "Row 2 has more values than there are models."
 }
 
+test "a mistake's row is the one that a spreadsheet shows, even after blank lines" {
+  expect reason("{header}\nDoor\n\n,Part,Bolt,5") == "Row 5 needs a station."
+  expect reason("\n{header}\"Final\ntest\"\n,Part,Bolt,5") == "Row 4 needs a station."
+}
+
 test "a stray space doesn't split a station in two" {
   line = read("{header}Final test,Part,Bolt,5,1,2\nFinal  test,Part,Nut,5,1,2")
   expect line.stations.map(station => station.items.size) == [2]
