@@ -39,13 +39,17 @@ fn separator_of(text: Str) -> csv.Separator {
   ','
 }
 
+fn next_row(edit rows: csv.Reader) -> Bool {
+  rows.next() catch e { fail Unreadable { reason: "{e}." } }
+}
+
 pub fn read(text: Str) -> Setups {
-  rows = csv.rows(text, separator_of(text)) catch e { fail Unreadable { reason: "{e}." } }
-  var line = read_header(rows.first() else [])
+  var rows = csv.reader(text, separator_of(text))
+  var line = read_header(if next_row(edit rows) { rows.row } else { [] })
   models = line.models()
-  for at in 1..rows.size {
-    read_row(edit line, models, rows[at]) catch e {
-      fail Unreadable { reason: "Row {at + 1} {e.reason}" }
+  while next_row(edit rows) {
+    read_row(edit line, models, rows.row) catch e {
+      fail Unreadable { reason: "Row {rows.row_number} {e.reason}" }
     }
   }
 
