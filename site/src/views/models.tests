@@ -129,3 +129,13 @@ test "a changeover that was saved without its model's id still finds that by nam
   tab.reload()
   expect finish(tab) == "B → A"
 }
+
+test "closing a changeover doesn't put the sample in place of setups that can't be read" {
+  tab = open_screen("Setups")
+  import_models(tab, "A,Cascade 9 kg")
+  for button in ["Line", "Start changeover"] { tab.click(button) }
+  tab.store(:unsent, "draft", "[oops")
+  tab.reload()
+  _ = finish(tab)
+  expect tab.stored(:unsent, "draft") == "[oops"
+}
