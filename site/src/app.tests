@@ -1,5 +1,5 @@
 import test_tabs { css, open_tab, wait }
-import ./views/helpers { start, tally }
+import ./views/helpers { import_csv, start, tally }
 
 with test_tabs
 
@@ -46,6 +46,25 @@ test "damaged storage is reported, and the page still works" {
   expect tab.has_text(css(".alert"), "couldn't be read")
   tab.click("Start changeover")
   expect tally(tab) == ["0", "0", "0 of 27"]
+}
+
+test "nothing that the supervisor does replaces setups that can't be read" {
+  tab = open_tab("/")
+  tab.click("Setups")
+  import_csv(tab, "Station,Kind,Item,Seconds,A,Cascade 9 kg\nDrum,Setting,Torque,5,1,2")
+  for button in ["Line", "Start changeover"] { tab.click(button) }
+  saved = tab.stored(:unsent, "draft") else panic("it wasn't saved")
+  damaged = each(saved.first_bytes(50), saved.replace("setting", "tool"), saved.replace("Drum", ""))
+  tab.store(:unsent, "draft", damaged)
+  tab.reload()
+  for button in [
+    "Next beat", "Undo", "Next beat", "Set Torque at Drum", "Next beat", "Next beat", "Next beat",
+    "Close changeover", "Watch a rehearsal", "End rehearsal", "Start changeover", "Abandon",
+    "Abandon it",
+  ] {
+    tab.click(button)
+    expect tab.stored(:unsent, "draft") == damaged
+  }
 }
 
 test "random use never breaks the page" {
