@@ -92,6 +92,8 @@ pub fn add_station(name: Name) {
 
 // Once a changeover is complete, its new model is the one that the next has to change from.
 pub fn start_next_from(id: Int?, name: Str) {
+  // The sample is then only standing in, and mustn't be saved as the planner's own.
+  if @is_unreadable { return }
   model = @line.find_model(id, name) else {
     toasts.show("The line now builds {name}, which is no longer in the setups.", kind: :warning)
     return
