@@ -1,6 +1,6 @@
 // What a mouse can do or find out, a keyboard can too.
-import test_tabs { role, wait }
-import ./helpers { start }
+import test_tabs { css, role, wait }
+import ./helpers { ready_cabinet, start }
 
 with test_tabs
 
@@ -10,4 +10,16 @@ test "the keyboard can find out why a step is locked" {
   tab.press_in("Fetch Side panels at Cabinet", "tab")
   wait(1s)
   expect tab.texts(role(:tooltip)) == ["Fetch it first."]
+}
+
+test "every tooltip is on something that Tab reaches" {
+  tab = start()
+  for _ in 0..3 { tab.press("n") }
+  ready_cabinet(tab)
+  tab.click(each("Line", "Report", "Plan", "Setups"))
+  reached = css("[data-tip]:is(button, [tabindex='0'], label:has(input:enabled))")
+
+  // An icon's tooltip only names the item's kind, which Setups has in words.
+  expect tab.count(css("[data-tip]")) > 0
+  expect tab.count(css("[data-tip]:not(.kind)")) == tab.count(reached)
 }
