@@ -74,10 +74,12 @@ view StepBox(run: Changeover, step: Step) {
   words = wording.instruction(change, step.phase)
   lock = run.lock(step)
 
+  // Tab passes over a disabled box, so a locked step's label takes the focus, and gives the reason.
   <label
     class.done={run.done.has(step)}
     class.waiting={lock == :not_fetched}
     data-tip={lock?.reason}
+    tabindex={lock.map(_ => 0)}
   >
     <input
       type="checkbox"

@@ -23,3 +23,12 @@ test "every tooltip is on something that Tab reaches" {
   expect tab.count(css("[data-tip]")) > 0
   expect tab.count(css("[data-tip]:not(.kind)")) == tab.count(reached)
 }
+
+test "the keyboard can read a station's beats from the timeline" {
+  tab = start()
+  for _ in 0..3 { tab.press("n") }
+  tab.click("Report")
+  tab.press_in("Print", "tab")
+  wait(1s)
+  expect tab.texts(role(:tooltip)) == ["Empty for 2 beats. Holding up the line for 1 beat."]
+}

@@ -1,5 +1,5 @@
 // A row for each station and a column for each beat, so that the gap shows as a staircase.
-import ../rules/report { Report, StationReport }
+import ../rules/report { Report, Spans, StationReport }
 import ../rules/wording
 
 const most_axis_labels = 12
@@ -29,20 +29,28 @@ pub view Timeline(figures: Report) {
   </section>
 }
 
+fn describe(spans: Spans) -> Text {
+  parts = [
+    ("Old model", spans.running_old),
+    ("Empty", spans.empty),
+    ("Holding up the line", spans.holding),
+    ("New model", spans.running_new),
+  ]
+  parts.filter(((_, beats)) => beats > 0).map(((label, beats)) => "{label} for {wording.beats(beats)}.").join(" ")
+}
+
 view Lane(station: StationReport) {
+  words = describe(station.spans)
+
   <span class.culprit={station.spans.holding > 0}>{station.name}</span>
-  <div class="lane">
-    <Span color="key-old" label="Old model" beats={station.spans.running_old}/>
-    <Span color="key-gap" label="Empty" beats={station.spans.empty}/>
-    <Span color="key-held" label="Holding up the line" beats={station.spans.holding}/>
-    <Span color="key-new" label="New model" beats={station.spans.running_new}/>
+  <div class="lane" tabindex="0" role="img" aria-label={words} data-tip={words}>
+    <Span color="key-old" beats={station.spans.running_old}/>
+    <Span color="key-gap" beats={station.spans.empty}/>
+    <Span color="key-held" beats={station.spans.holding}/>
+    <Span color="key-new" beats={station.spans.running_new}/>
   </div>
 }
 
-view Span(color: Literal, label: Str, beats: Int) {
-  if beats == 0 { return }
-
-  words = "{label} for {wording.beats(beats)}"
-
-  <span class={color} style.--span={beats} role="img" aria-label={words} data-tip={words}></span>
+view Span(color: Literal, beats: Int) {
+  if beats > 0 { <span class={color} style.--span={beats}></span> }
 }
