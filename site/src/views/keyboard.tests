@@ -32,3 +32,14 @@ test "the keyboard can read a station's beats from the timeline" {
   wait(1s)
   expect tab.texts(role(:tooltip)) == ["Empty for 2 beats. Holding up the line for 1 beat."]
 }
+
+test "the step that has the focus is never hidden under the line's controls" {
+  set_time_limit(120s)
+  tab = start()
+  tab.resize(1280, 600)
+  tab.focus("Fetch Unbalance weight at Final test")
+  for _ in 0..10 {
+    tab.press("shift+tab")
+    expect not tab.bounding_box(css(":focus")).overlaps(tab.bounding_box(css(".controls")))
+  }
+}
