@@ -36,10 +36,10 @@ test "the keyboard can read a station's beats from the timeline" {
 test "the step that has the focus is never hidden under the line's controls" {
   set_time_limit(120s)
   tab = start()
-  tab.resize(1280, 600)
+  tab.resize(each(360, 768, 1280), 600)
   tab.focus("Fetch Unbalance weight at Final test")
-  for _ in 0..10 {
-    tab.press("shift+tab")
+  for key in List.filled(10, "shift+tab") + List.filled(10, "tab") {
+    tab.press(key)
     expect not tab.bounding_box(css(":focus")).overlaps(tab.bounding_box(css(".controls")))
   }
 }
