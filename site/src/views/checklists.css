@@ -26,6 +26,10 @@ label {
 
 label:has(:enabled):hover { background: var(--muted); cursor: pointer; }
 input { flex: none; width: 1.35rem; height: 1.35rem; margin: 0; }
+
+/* A step that gets the focus scrolls clear of the controls, which stay at the top of the window. */
+label, input { scroll-margin-top: 15rem; }
+
 .done, .waiting { color: var(--muted-foreground); }
 .done :global(.title) { text-decoration: line-through; }
 
