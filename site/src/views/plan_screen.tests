@@ -62,3 +62,11 @@ test "a changeover that's under way keeps its gap" {
   tab.click("Line")
   expect tab.is_visible("Gap of 2")
 }
+
+test "each step has room for a long word, such as Counterweights" {
+  set_time_limit(120s)
+  tab = open_screen("Plan")
+  tab.set_printing(true)
+  tab.resize(720, 1000)
+  for box in tab.bounding_boxes(css(".words")) { expect box.width >= 120.0 }
+}
