@@ -46,7 +46,12 @@ pub view GapChart(work: Plan, pacing: Pacing) {
       <div class="fields">
         <label>
           "Empty slots"
-          <input id="gap" inputmode="numeric" value={pacing.gap} on.change={planner.set_gap(value)}/>
+          <input
+            id="gap"
+            inputmode="numeric"
+            value={pacing.gap}
+            on.change={planner.set_gap(value)}
+          />
         </label>
         <label>
           "Seconds per beat"

@@ -1,8 +1,8 @@
-.instruction { flex: 1; display: flex; align-items: center; gap: 0.6rem; min-width: 0; }
-.words { flex: 1; line-height: 1.3; }
+.instruction { flex: 1; display: flex; flex-wrap: wrap; align-items: center; gap: 0 0.6rem; min-width: 0; }
+.words { flex: 1 1 7.75rem; line-height: 1.3; }
 .title { display: block; font-weight: 550; }
 small { color: var(--muted-foreground); font-weight: 400; }
-.allowed { white-space: nowrap; }
+.allowed { margin-left: auto; white-space: nowrap; }
 
 .kind {
   flex: none;

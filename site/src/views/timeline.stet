@@ -36,7 +36,10 @@ fn describe(spans: Spans) -> Text {
     ("Holding up the line", spans.holding),
     ("New model", spans.running_new),
   ]
-  parts.filter(((_, beats)) => beats > 0).map(((label, beats)) => "{label} for {wording.beats(beats)}.").join(" ")
+  parts
+    .filter(((_, beats)) => beats > 0)
+    .map(((label, beats)) => "{label} for {wording.beats(beats)}.")
+    .join(" ")
 }
 
 view Lane(station: StationReport) {
