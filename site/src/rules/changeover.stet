@@ -59,6 +59,19 @@ pub table Lock     | reason: Str {
 }
 
 pub fn Changeover.lock(self, step: Step) -> Lock? {
+  spec fetch = Step { ..step, phase: :fetch }
+
+  // The reason that's given is true.
+  claim if result is some(lock) {
+    match lock {
+      :not_in_plan => not @plan.calls_for(step)
+      :old_unit_to_come => step.phase == :fit and step.station >= @belt.last_old_place()
+      :new_unit_entered => step.station <= @belt.first_new_place()
+      :not_fetched => step.phase == :fit and @plan.calls_for(fetch) and not @done.has(fetch)
+      :already_fitted => step.phase == :fetch and @done.has(Step { ..step, phase: :fit })
+    }
+  }
+
   if not @plan.has_step(step) { return :not_in_plan }
   slot = @belt.slot(step.station)
   if slot is :new_unit(_) { return :new_unit_entered }

@@ -74,11 +74,11 @@ pub fn Journal.undo(edit self) {
 }
 
 // This is here for its claim: Undo puts everything back as it was before the last beat or tick.
-pub fn undo_takes_back(before: Journal, entry: Entry) -> Bool {
-  claim if before.progress().allows(entry) { result }
+pub fn undo_takes_back(before: Journal, entry: Entry) -> Journal {
+  claim if before.progress().allows(entry) { result == before }
 
   var after = copy before
   after.record(entry)
   after.undo()
-  after == before
+  after
 }

@@ -36,5 +36,5 @@ test "a journal that was edited by hand can't skip the rules" {
 test "undo does nothing when there's nothing to take back" {
   var journal = begin()
   journal.undo()
-  expect journal == begin() and undo_takes_back(journal, :beat)
+  expect journal == begin() and undo_takes_back(journal, :beat) == journal
 }
