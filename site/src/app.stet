@@ -12,6 +12,9 @@ import ./views/plan_screen { PlanScreen }
 import ./views/report_screen { ReportScreen }
 import ./views/setups_screen { SetupsScreen }
 
+// No button, key or task saves the logbook while a rehearsal is on.
+claim before floor.save(_) { floor.rehearsal is none }
+
 // A field saves on `change`, which a browser doesn't send if the page goes while it has the focus.
 // So this sends it, for which each such field needs an id.
 task save_typing {

@@ -40,6 +40,7 @@ fn save(make_change: pure fn(edit Logbook)) -> ignorable Bool {
 }
 
 pub fn start() {
+  if @rehearsal is not none { panic("a rehearsal has no Start button") }
   (upcoming, incoming_id, now) = (planner.upcoming, planner.line.incoming.id, Clock.now())
   save(saved => saved.start(upcoming, incoming_id, now))
 }
@@ -58,6 +59,7 @@ pub fn undo() {
 }
 
 pub fn close() {
+  if @rehearsal is not none { panic("a rehearsal has no Close or Abandon button") }
   open = @book.open else return
   run = open.journal.replay()
   if not save(saved => saved.close()) { return }
