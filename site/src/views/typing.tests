@@ -100,3 +100,15 @@ test "what's typed goes where it was typed or nowhere, whatever another tab does
     tab.close()
   }
 }
+
+test "a field that was left with the focus doesn't bring back its old text over another tab's" {
+  (tab, other) = (open_screen("Setups"), open_screen("Setups"))
+  field = each("Clinch force for Cascade 9 kg", "Seconds to change Clinch force", "Station name")
+  if each(false, true) { tab.type(field, "35") } else { tab.focus(field) }
+  tab.hide()
+  enter(other, field, "40")
+  tab.show()
+  expect other.value(field) == "40"
+  tab.reload()
+  expect other.value(field) == "40" and tab.value(field) == "40"
+}
