@@ -8,6 +8,18 @@ It's written in Stet, whose pages are experimental. It has been tried only in Ch
     stet test           # runs the tests, some of them in Chromium
     stet prove          # proves the claims
 
+## Questions for the owner
+
+The brief doesn't settle these, and each can do harm as it stands.
+
+1. **Should a plan undo what an abandoned changeover did?** If Cabinet got Cascade's fixture, a later plan from Brook to Brook Eco has no step to take it off. The page only warns, until the next complete changeover. It could add those steps, or refuse to start until someone confirms the stations.
+2. **Should a correction reach a changeover that's under way?** If the planner fixes a torque after Start, new units enter without it. Only Plan says that the two differ. Line could warn too, or take up changes at stations that the first new unit hasn't reached.
+3. **Is a value that nobody has entered the same as "not used"?** A new item starts blank for the models that aren't on screen, so a changeover to one of those tells the crew to remove it. It could copy the outgoing model's value, or have to be filled in.
+4. **Should an import refuse a station whose rows are apart?** Rows for Test, Drum and Test make one Test, ahead of Drum. If they were two stations, the second's fixture can be ticked off while old units have yet to pass it. Refusing would also turn down a row that's added at the foot of a sheet.
+5. **Should holds be timed by a clock?** A hold counts only when the supervisor calls a beat. After twenty minutes' wait with no press, the report says that no station held up the line.
+6. **Should the page ask before it discards work?** Removing or replacing setups can be undone only until a reload, or until another tab saves the setups or the gap. A new item that's half entered goes when its screen, station or models change, and an eleventh report pushes out the oldest.
+7. **Will two people ever work in one browser at once?** Its storage has no lock, so of two presses in different tabs within about 5 ms, one can be lost. One person can't do that. If two can, only one tab should be allowed to run the line.
+
 ## Using it
 
 The first visit has a made-up line of eight stations. Press **Watch a rehearsal** to see a pretend crew change it over. You can take over at any point, and a rehearsal isn't saved.
@@ -21,7 +33,7 @@ The first visit has a made-up line of eight stations. Press **Watch a rehearsal*
 
 ### Proved
 
-These hold for every line, every gap and every order of beats and ticks. The claims are in site/src/rules.
+These hold for every line, every gap and every order of beats and ticks. The claims are in site/src/rules, apart from the last.
 
 | Rule | File |
 |-|-|
@@ -31,6 +43,7 @@ These hold for every line, every gap and every order of beats and ticks. The cla
 | No new unit is in a station that has a step left to do, and no changeover is complete with a step left. | changeover.stet |
 | No new fixture or part is fitted before it's fetched. | changeover.stet |
 | The rules don't jam the line. What's needed can always be fetched, and then fitted once its station is empty. Until the changeover is complete, a beat moves the line unless the station in front of the first new unit has a step left. | changeover.stet |
+| The reason that's given for a locked step is true. | changeover.stet |
 | A station counts as ready just when it's empty and has no step left. | changeover.stet |
 | Units keep their exact order. A move takes each one place forward, none overtakes another or crosses the gap, and the gap keeps its width. | belt.stet |
 | A saved changeover is rebuilt with its own plan and gap. Only a beat moves the line, and a tick or an untick changes only its own step. Each is recorded if the rules allow it, and otherwise changes nothing. | journal.stet |
@@ -39,37 +52,41 @@ These hold for every line, every gap and every order of beats and ticks. The cla
 | The last complete changeover is found among those that are kept, and so are just the stations at which an abandoned one has made a change since. | leftovers.stet |
 | The report charges each held beat to the station that wasn't ready, and ranks the worst station first. The stations' holds add up to its total. | report.stet |
 | The report's counts of beats and of lost units, each station's beats in the timeline, and the steps that the line waited for, with the beats that each was open, are those of the journal. | report.stet |
+| `floor.save`, which saves the logbook, is never called during a rehearsal. For Start and Close, which a rehearsal doesn't offer, that's checked on every call. That nothing else saves the logbook is only tested. | app.stet |
 
 Three definitions say what those words mean, and are worth reading against the brief: `Plan.calls_for` in plan.stet has which steps there are, `last_old_place` and `first_new_place` in belt.stet have where the units are, and rulebook.stet has what each beat and tick does. The page never runs them, and they call none of its code.
 
 ### Where the proofs stop
 
-- They begin at the setups or the journal that a function is given, and end at the value that it returns. No claim covers site/src/state or site/src/views: that a button sends the right entry, that Start passes on the plan and gap on screen, or that the page draws what it's given.
+- They begin at the setups or the journal that a function is given, and end at the value that it returns. Apart from the rehearsal's, no claim covers site/src/state or site/src/views: that a button sends the right entry, that Start passes on the plan and gap on screen, or that the page draws what it's given.
+- A changeover's claims are about its own plan. They don't say that the line began set up for the outgoing model, or that the setups haven't been corrected since.
 - They're about calls that return. Only `Belt.slot` is also proved never to panic.
 - A journal that's been edited by hand can have entries that the rules refuse. Those do nothing, and so does the Undo that removes one.
 - The page knows only what's been ticked, and can't tell whether the work was really done.
 
 ### Checked as the page runs
 
-The limits on the gap and on seconds, and that a name isn't blank, are checked on what's typed, imported or read from storage. Each edit and import is checked for a repeated name.
+The limits on the gap and on seconds, and that a name isn't blank, are checked on what's typed, imported or read from storage. Each edit and import is checked for a newly repeated name, and each press on Line for whether the tab was showing what's saved.
 
 ### Only tested
 
-- The Line and Report screens, against a plain model of the belt, through whole changeovers with two tabs, reloads and Undo. The tabs take turns: a browser's storage has no lock, so if two save within a few milliseconds, one entry may be lost.
+- The Line and Report screens, against a plain model of the belt, through whole changeovers with two tabs, reloads and Undo. The tabs take turns, or one misses the other's save.
 - Editing, against a plain sheet, and CSV, by reading back generated setups.
+- That each field outside a form keeps its text when the page is left, and never saves it for another model, item or station.
+- When the warning about earlier changeovers shows, including the match of their models to the setups.
 - The forecast, against a simulated crew on generated lines.
-- By examples: tidying what's typed, all wording, the report's headline, times and download, the order of tied stations, saving, that a rehearsal isn't saved, which model the next changeover starts from, and the rest of what the page draws.
+- By examples: tidying what's typed, all wording, the report's headline, times and download, the order of tied stations, saving, use by keyboard, which model the next changeover starts from, and the rest of what the page draws.
 
 ## Where the brief was silent
 
 - The belt moves as one piece, so a station that isn't ready holds the whole line. The gap is from 1 to 99 slots, and keeps its width.
-- A hold is counted only when the supervisor calls a beat while the line is blocked. Times in the report are beats multiplied by the seconds per beat, and don't come from a clock.
+- Times in the report are beats multiplied by the seconds per beat, and don't come from a clock.
 - New fixtures and parts are fetched early. Every swap, removal and setting waits for the station to be empty.
-- Values are compared as text. Extra spaces and invisible characters are dropped as a value is entered, but case counts, since mA isn't MA. A blank means that the model doesn't use the item, and a new item starts blank for any models that aren't on screen.
-- A changeover keeps the plan that it started with, whatever is edited later. Closing a complete one makes its new model the one to change from next, even if that's been renamed or imported again. If it's gone from the setups, the page says so and leaves them alone.
+- Values are compared as text. Extra spaces and invisible characters are dropped as a value is entered, but case counts, since mA isn't MA. A blank means that the model doesn't use the item.
+- A changeover keeps the plan that it started with, whatever is edited later. Closing a complete one makes its new model the one to change from next, even if that's been renamed or imported again. If it's gone from the setups, or they can't be read, the page says so and leaves them alone.
 - A plan takes it that every station is set up for the model to change from. Plan and Line warn if the last complete changeover was to another model, or if an abandoned one has since changed a station. The warning doesn't stop a changeover or add steps to it.
 - If a tab has missed another's save, its next press on Line isn't recorded. It catches up, and says so.
-- Two models, two stations, or two items at one station can't share a name, whatever its case or spacing.
+- Two models, two stations, or two items at one station can't share a name, whatever its case or spacing. Any that an earlier version let through stay until they're renamed.
 
 ## The code
 
