@@ -60,6 +60,7 @@ Three definitions say what those words mean, and are worth reading against the b
 
 - They begin at the setups or the journal that a function is given, and end at the value that it returns. Apart from the rehearsal's, no claim covers site/src/state or site/src/views: that a button sends the right entry, that Start passes on the plan and gap on screen, or that the page draws what it's given.
 - A changeover's claims are about its own plan. They don't say that the line began set up for the outgoing model, or that the setups haven't been corrected since.
+- The rehearsal's claim assumes Stet's experimental model of a page's state.
 - They're about calls that return. Only `Belt.slot` is also proved never to panic.
 - A journal that's been edited by hand can have entries that the rules refuse. Those do nothing, and so does the Undo that removes one.
 - The page knows only what's been ticked, and can't tell whether the work was really done.
