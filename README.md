@@ -8,18 +8,6 @@ It's written in Stet, whose pages are experimental. It has been tried only in Ch
     stet test           # runs the tests, some of them in Chromium
     stet prove          # proves the claims
 
-## Questions for the owner
-
-The brief doesn't settle these, and each can do harm as it stands.
-
-1. **Should a plan undo what an abandoned changeover did?** If Cabinet got Cascade's fixture, a later plan from Brook to Brook Eco has no step to take it off. The page only warns, until the next complete changeover. It could add those steps, or refuse to start until someone confirms the stations.
-2. **Should a correction reach a changeover that's under way?** If the planner fixes a torque after Start, new units enter without it. Only Plan says that the two differ. Line could warn too, or take up changes at stations that the first new unit hasn't reached.
-3. **Is a value that nobody has entered the same as "not used"?** A new item starts blank for the models that aren't on screen, so a changeover to one of those tells the crew to remove it. It could copy the outgoing model's value, or have to be filled in.
-4. **Should an import refuse a station whose rows are apart?** Rows for Test, Drum and Test make one Test, ahead of Drum. If they were two stations, the second's fixture can be ticked off while old units have yet to pass it. Refusing would also turn down a row that's added at the foot of a sheet.
-5. **Should holds be timed by a clock?** A hold counts only when the supervisor calls a beat. After twenty minutes' wait with no press, the report says that no station held up the line.
-6. **Should the page ask before it discards work?** Removing or replacing setups can be undone only until a reload, or until another tab saves the setups or the gap. A new item that's half entered goes when its screen, station or models change, and an eleventh report pushes out the oldest.
-7. **Will two people ever work in one browser at once?** Its storage has no lock, so of two presses in different tabs within about 5 ms, one can be lost. One person can't do that. If two can, only one tab should be allowed to run the line.
-
 ## Using it
 
 The first visit has a made-up line of eight stations. Press **Watch a rehearsal** to see a pretend crew change it over. You can take over at any point, and a rehearsal isn't saved.
@@ -28,6 +16,29 @@ The first visit has a made-up line of eight stations. Press **Watch a rehearsal*
 2. **Plan.** This lists what can be fetched early and what needs the station empty. A chart forecasts the output that each width of gap would lose.
 3. **Line.** The supervisor calls one beat at a time, by the button or the N key, and ticks off steps as the gap passes. Undo takes back a mistaken beat or tick.
 4. **Report.** This ranks the stations that held up the line, lists the steps that they still had open, and draws the changeover beat by beat. The last ten closed changeovers are kept, apart from any that had no beats.
+
+## Keeping a wrong setup off the line
+
+- **A new item** gives every model that's off screen the value entered for the model to change from, even a blank. If there are such models, the form says so.
+- **An import** keeps every station and item in the file's order, or changes nothing. A file in which a station comes back after another is refused, naming that row and the station. Blank rows don't separate a station's rows.
+- **Replacing all the setups** asks first, and says how many stations will be replaced. That goes for Import CSV, Start an empty line and Load the sample line. A file that's refused asks nothing.
+- **A doubtful line is confirmed before Start.** A plan takes it that every station is set up for the model to change from. Plan and Line warn if the last complete changeover was to another model, or if abandoned ones have since changed a station.
+  - The warning lists those changes as their own plans had them, with the oldest changeover first and each in the line's order. It leaves out what was only fetched, and adds no steps to the plan.
+  - A changeover can't be started until the supervisor ticks the box on Line, though a rehearsal can. The tick is for that model, that warning and that Start alone.
+- **A correction after Start is shown on Line.** The changeover keeps its plan, and beats go on. But while the setups for its own two models call for other changes, Line warns until it's closed.
+  - The warning names each such station and item, with the value that the new model now needs, or "Not used". If either model is gone from the setups, it says that instead.
+  - Seconds, order, the gap, a model's new name and which models are chosen on Setups don't raise it.
+
+## Limits
+
+- The belt moves as one piece, so a station that isn't ready holds the whole line.
+- Parts and settings wait for an empty station, as fixtures do.
+- A hold counts only when a beat is called. A long wait with no press isn't in the report.
+- Removing a station, an item or a model doesn't ask, and relies on Undo. That lasts until a reload, or until another tab saves the setups or the gap.
+- A new item that's half entered is dropped when its screen, station or models change.
+- Ten reports are kept, and the warning before Start knows only of those ten changeovers.
+- One person uses a browser at a time. Its storage has no lock, so of two presses in different tabs within about 5 ms, one can be lost.
+- An open changeover's stations and items are matched to the setups by name, so renaming one that has a change raises the warning about a correction.
 
 ## Its rules
 
@@ -80,12 +91,11 @@ The limits on the gap and on seconds, and that a name isn't blank, are checked o
 
 ## Where the brief was silent
 
-- The belt moves as one piece, so a station that isn't ready holds the whole line. The gap is from 1 to 99 slots, and keeps its width.
+- The gap is from 1 to 99 slots, and keeps its width.
 - Times in the report are beats multiplied by the seconds per beat, and don't come from a clock.
-- New fixtures and parts are fetched early. Every swap, removal and setting waits for the station to be empty.
+- New fixtures and parts are fetched early. There's nothing to fetch for a removal or a setting.
 - Values are compared as text. Extra spaces and invisible characters are dropped as a value is entered, but case counts, since mA isn't MA. A blank means that the model doesn't use the item.
 - A changeover keeps the plan that it started with, whatever is edited later. Closing a complete one makes its new model the one to change from next, even if that's been renamed or imported again. If it's gone from the setups, or they can't be read, the page says so and leaves them alone.
-- A plan takes it that every station is set up for the model to change from. Plan and Line warn if the last complete changeover was to another model, or if an abandoned one has since changed a station. The warning doesn't stop a changeover or add steps to it.
 - If a tab has missed another's save, its next press on Line isn't recorded. It catches up, and says so.
 - Two models, two stations, or two items at one station can't share a name, whatever its case or spacing. Any that an earlier version let through stay until they're renamed.
 
