@@ -1,4 +1,4 @@
-import test_tabs { css, open_tab }
+import test_tabs { BrowserTab, css, open_tab }
 import ./helpers { enter, import_csv, open_screen, planned_changes, start }
 
 with test_tabs
@@ -38,6 +38,29 @@ test "a new station and its item outlast a reload" {
   expect tab.value("New item") == "" and tab.is_focused("New item")
   tab.reload()
   expect planned_changes(tab).last() == "Mount Carton guide CG-6"
+}
+
+fn add_fixture(tab: BrowserTab, name: Str, from: Str, to: Str) {
+  tab.type("New item", name)
+  tab.type("Brook 7 kg", from)
+  tab.type("Cascade 9 kg", to)
+  tab.click("Add item")
+}
+
+test "a new item makes no step for a model that was off screen" {
+  tab = open_screen("Setups")
+  add_fixture(tab, "Guard", "G-1", "G-1")
+  add_fixture(tab, "Antenna", "", "A-1")
+  expect tab.value("Antenna for Cascade 9 kg") == "A-1"
+  tab.type("Change to", "Brook 7 kg Eco")
+  expect planned_changes(tab) == [
+    "Swap Motor Brushed 420 W → Inverter 450 W",
+    "Swap Inlet valve 2-way → 3-way",
+    "Set Firmware BR 3.2 → BR 3.2 Eco",
+  ]
+  tab.click("Setups")
+  expect tab.value("Guard for Brook 7 kg Eco") == "G-1"
+  expect tab.value("Antenna for Brook 7 kg Eco") == ""
 }
 
 test "a blank or repeated name is turned down" {
