@@ -11,7 +11,7 @@ type Edit =
   | remove_model(Pick)
   | choose_outgoing(Pick)
   | choose_incoming(Pick)
-  | add_item(station: Pick)
+  | add_item(station: Pick, is_from_blank: Bool)
   | remove_item(Pick)
   | set_value(item: Pick, model: Pick)
   | export_and_import
@@ -23,7 +23,10 @@ data Sheet {
   cells: Map<(Text, Text), Text> = Map(),
 }
 
-fn Sheet.value(self, item: Text, model: Text) -> Text { @cells.get((item, model)) else "" }
+// A blank tells the crew to remove something, so no cell is ever blank just by default.
+fn Sheet.value(self, item: Text, model: Text) -> Text {
+  @cells.get((item, model)) else panic("nothing gave {model} a value for {item}")
+}
 
 fn Sheet.copy_column(edit self, from: Text, to: Text) {
   for (_, item) in copy @items { @cells[(item, to)] = @value(item, from) }
@@ -59,13 +62,14 @@ fn make_edit(edit line: Setups, edit sheet: Sheet, change: Edit, fresh: Name) {
     }
     :choose_outgoing(pick) => line.choose_outgoing(model_at(line, sheet, pick).id)
     :choose_incoming(pick) => line.choose_incoming(model_at(line, sheet, pick).id)
-    :add_item(station) => {
+    :add_item(station, is_from_blank) => {
+      from = if is_from_blank { "" } else { "from" }
       line.add_item(line.stations[station].id, :part, fresh, 10, [
-        (line.outgoing, "from"),
+        (line.outgoing, " {from} "),
         (line.incoming, "to"),
       ])
       sheet.items.push((station, fresh))
-      sheet.cells[(fresh, line.outgoing.name)] = "from"
+      for model in sheet.models { sheet.cells[(fresh, model)] = from }
       sheet.cells[(fresh, line.incoming.name)] = "to"
     }
     :remove_item(pick) => {
@@ -86,7 +90,7 @@ fn make_edit(edit line: Setups, edit sheet: Sheet, change: Edit, fresh: Name) {
 test "no edit loses a value, or moves one to another model, item or station" (edits: List<Edit>) {
   var line = Setups("A", "B"), sheet = Sheet { models: ["A", "B"] }
   for number in 0..4 { _ = line.add_station("Station {number}") }
-  for at, change in [Edit.add_item(1), :add_model] + edits {
+  for at, change in [Edit.add_item(1, false), :add_model] + edits {
     make_edit(edit line, edit sheet, change, "Text {at}")
     expect line.models().map(model => model.name).sorted() == sheet.models.sorted()
     for number, station in line.stations {

@@ -56,3 +56,16 @@ test "no edit, Undo or Redo erases setups that the tab wasn't showing" {
   tab.click(each("Remove station", "Undo", "Redo"))
   expect tab.texts(css(".station-name")).has("Pipes")
 }
+
+test "a new item's values go by the models that the form showed" {
+  elsewhere = open_tab("/", browser: "elsewhere")
+  elsewhere.click("Setups")
+  elsewhere.type(each("Change from", "Change to"), "Brook 7 kg Eco")
+
+  tab = open_screen("Setups")
+  tab.type("New item", "Guard")
+  tab.type("Brook 7 kg", "G-1")
+  tab.store(:unsent, "draft", elsewhere.stored(:unsent, "draft"), is_heard: false)
+  tab.click("Add item")
+  expect tab.value("Guard for Brook 7 kg Eco") == "G-1"
+}
