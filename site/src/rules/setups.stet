@@ -176,6 +176,8 @@ pub fn Setups.rename_station(edit self, id: Int, name: Name) {
 
 pub fn Setups.remove_station(edit self, id: Int) { @stations.retain(station => station.id != id) }
 
+// `values` begins with the model to change from, and any model that it leaves out gets that one's
+// value. A blank there would tell the crew to remove the item.
 pub fn Setups.add_item(
   edit self,
   station_id: Int,
@@ -184,8 +186,15 @@ pub fn Setups.add_item(
   seconds: WorkSeconds,
   values: [(Model, Text)],
 ) {
+  require not values.is_empty()
+
   var item = Item { id: @new_id(), kind, name, seconds, values: Map() }
   for (model, value) in values { item.set_value(model, value) }
+  (_, from) = values[0]
+  for model in @models() {
+    if not item.values.has(model.id) { item.set_value(model, from) }
+  }
+
   if edit @station(station_id) is some(station) { station.items.push(item) }
 }
 

@@ -63,6 +63,18 @@ test "a new item makes no step for a model that was off screen" {
   expect tab.value("Antenna for Brook 7 kg Eco") == ""
 }
 
+test "the form says what the other models get, if there are any" {
+  tab = open_screen("Setups")
+  tab.click("Swap the models")
+  expect tab.texts(css("form small"))
+    == ["Models that aren't on screen get the value entered for Cascade 9 kg, even a blank."]
+  for button in ["Add or rename models", "Remove model Brook 7 kg Eco", "Done"] {
+    tab.click(button)
+  }
+
+  expect tab.count(css("form small")) == 0
+}
+
 test "a blank or repeated name is turned down" {
   tab = open_screen("Setups")
   enter(tab, "Station name", " ")

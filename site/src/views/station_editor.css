@@ -24,6 +24,7 @@ form {
 }
 
 form button { align-self: end; }
+form > small { grid-column: 1 / -1; }
 form :is(label, input, select) { min-width: 0; width: 100%; }
 
 @media (width < 48rem) { form { grid-template-columns: 1fr 1fr; } }

@@ -140,5 +140,10 @@ view NewItem(station_id: Int) {
     <label>{planner.line.incoming.name} <input placeholder="Not used" value={edit @to}/></label>
     <label>"Seconds" <input inputmode="numeric" required value={edit @seconds}/></label>
     <button class="primary" disabled={name_from(@name) is none}>"Add item"</button>
+    if not planner.line.others.is_empty() {
+      <small class="muted">
+        "Models that aren't on screen get the value entered for {planner.line.outgoing.name}, even a blank."
+      </small>
+    }
   </form>
 }
