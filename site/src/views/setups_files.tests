@@ -19,6 +19,17 @@ test "a file with a mistake changes nothing" {
   expect tab.count(css(".station")) == 8
 }
 
+fn tests_around(middle_row: Str) -> Text {
+  "Station,Kind,Item,Seconds,A,B\nTest,Fixture,Probe,30,P1,P2\n{middle_row}\ntest,Fixture,Weight,30,W1,W2"
+}
+
+test "a file in which a station comes back after another is refused" {
+  tab = open_screen("Setups")
+  import_csv(tab, tests_around("Drum,Fixture,Cradle,30,C1,C2"))
+  expect tab.count(css(".station")) == 8
+  expect tab.has_text(css(".toast"), "Row 4 goes back to Test after another station.")
+}
+
 test "an empty line can't be started, and Undo brings the old one back" {
   tab = open_screen("Setups")
   for button in ["More", "Start an empty line", "Line"] { tab.click(button) }
