@@ -42,6 +42,40 @@ test "a mistake's row is the one that a spreadsheet shows, even after blank line
   expect reason("\n{header}\"Final\ntest\"\n,Part,Bolt,5") == "Row 4 needs a station."
 }
 
+type Pick = Int where 0 <= it <= 2
+type FileRow = blank(Pick) | filled(station: Pick, spelling: Pick, has_item: Bool)
+
+const blank_rows: List<Text> = ["", ",,,,,", " , "]
+const spellings: List<Text> = ["Bay", "bay", "BAY"]
+
+test "an import keeps the file's order, or names the first row that goes back" (
+  rows: List<FileRow>,
+) {
+  var text: Text = header
+
+  // Each run of rows for one station, with its name as it's first spelled, and its items.
+  var runs = List<(Text, List<Text>)>()
+  for at, row in rows {
+    match row {
+      :blank(pick) => text.add("{blank_rows[pick]}\n")
+      :filled(station, spelling, has_item) => {
+        name = "{spellings[spelling]} {station}"
+        text.add(if has_item { "{name},Part,Item {99 - at},5,1,2\n" } else { "{name}\n" })
+        run = runs.find_where(it => it.0.equals_no_case_ascii(name)) else runs.size
+        if run < runs.size - 1 {
+          expect reason(text).starts_with("Row {at + 2} goes back to {runs[run].0} after")
+          return
+        }
+
+        if run == runs.size { runs.push((name, [])) }
+        if has_item { runs[run].1.push("Item {99 - at}") }
+      }
+    }
+
+    expect read(text).stations.map(it => ("{it.name}", it.items.map(item => "{item.name}"))) == runs
+  }
+}
+
 test "a stray space doesn't split a station in two" {
   line = read("{header}Final test,Part,Bolt,5,1,2\nFinal  test,Part,Nut,5,1,2")
   expect line.stations.map(station => station.items.size) == [2]
