@@ -95,8 +95,7 @@ fn read_row(edit line: Setups, models: [Model], row: [Text]) {
   }
 
   name = name_from(cells[0]) else fail Unreadable { reason: "needs a station." }
-  known = line.stations.first_where(station => is_same_name(station.name, name))?.id
-  station = known else line.add_station(name)
+  station = station_for_row(edit line, name)
   if are_blank(cells[1..]) { return }
 
   kind = Kind.from_name(cells[1].lower_ascii())
@@ -106,6 +105,20 @@ fn read_row(edit line: Setups, models: [Model], row: [Text]) {
     else fail Unreadable { reason: "needs a whole number of seconds, from 0 to 86,400." }
   values = List.filled_by(models.size, at => (models[at], cells[headings.size + at]))
   line.add_item(station, kind, item, seconds, values)
+}
+
+// A row goes on with the last station, or begins a new one. Adding to an earlier one would move the
+// row's item up the line.
+fn station_for_row(edit line: Setups, name: Name) -> Int {
+  known = line.stations.last_where(station => is_same_name(station.name, name))
+    else return line.add_station(name)
+  if known.id != line.stations.last()?.id {
+    fail Unreadable {
+      reason: "goes back to {known.name} after another station. Keep a station's rows together, and give each station its own name.",
+    }
+  }
+
+  known.id
 }
 
 fn read_seconds(cell: Str) -> WorkSeconds? { WorkSeconds.of(try cell.to_int()) }

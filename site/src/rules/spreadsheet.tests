@@ -12,9 +12,9 @@ test "what's written reads back as the same plan, whatever is in a value" (value
   expect plan.derive(read(write(line))) == plan.derive(line)
 }
 
-test "a station's rows may be apart, short, or spelled in another case" {
+test "a station's rows may have blank ones between, be short, or be spelled in another case" {
   line =
-    read("station;kind;item;seconds;A;B\nDrum;part;Bolt;5;M6\n;;;\nDoor\ndrum;SETTING;Torque;9;1;2")
+    read("station;kind;item;seconds;A;B\nDrum;part;Bolt;5;M6\n;;;\ndrum;SETTING;Torque;9;1;2\nDoor")
   expect line.stations.map(station => ("{station.name}", station.items.size))
     == [("Drum", 2), ("Door", 0)]
   expect line.stations[0].items[0].value(line.incoming) == ""

@@ -30,6 +30,13 @@ test "a file in which a station comes back after another is refused" {
   expect tab.has_text(css(".toast"), "Row 4 goes back to Test after another station.")
 }
 
+test "a blank row doesn't separate a station's rows" {
+  tab = open_screen("Setups")
+  import_csv(tab, tests_around(""))
+  expect tab.texts(css(".station-name")) == ["Test"]
+  expect planned_changes(tab) == ["Swap Probe P1 → P2", "Swap Weight W1 → W2"]
+}
+
 test "an empty line can't be started, and Undo brings the old one back" {
   tab = open_screen("Setups")
   for button in ["More", "Start an empty line", "Line"] { tab.click(button) }
