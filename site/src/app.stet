@@ -3,6 +3,7 @@ import widgets/dialog
 import widgets/tabs
 import widgets/toasts
 import widgets/tooltips
+import ./rules/setups { Setups }
 import ./state/floor
 import ./state/keys
 import ./state/planner
@@ -14,6 +15,9 @@ import ./views/setups_screen { SetupsScreen }
 
 // No button, key or task saves the logbook while a rehearsal is on.
 claim before floor.save(_) { floor.rehearsal is none }
+
+// Nothing puts another line in place of the setups until the planner has said yes.
+claim before Setups.replace_with(_, _) { dialog.confirm returned true }
 
 // A field saves on `change`, which a browser doesn't send if the page goes while it has the focus.
 // So this sends it, for which each such field needs an id.

@@ -33,6 +33,9 @@ pub live open_station: Station? =
 // This is the changeover that would begin if it were started now.
 pub live upcoming = Journal { plan: @work, pacing: @pacing }
 
+// Takes up any save of another tab's that this one has missed.
+pub fn catch_up() { @store.read_again() }
+
 pub fn set_gap(gap: Gap) { @store.change(draft => draft.pacing.gap = gap) }
 
 pub fn set_beat_seconds(seconds: BeatSeconds) {

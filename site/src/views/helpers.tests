@@ -32,7 +32,12 @@ pub fn planned_changes(tab: BrowserTab) -> List<Text> {
   tab.texts(css(".fit .words"))
 }
 
-pub fn import_csv(tab: BrowserTab, contents: [u8]) {
+pub fn choose_csv(tab: BrowserTab, contents: [u8]) {
   tab.add_file("line.csv", "text/csv", contents)
   tab.type("Import CSV", "line.csv")
+}
+
+pub fn import_csv(tab: BrowserTab, contents: [u8]) {
+  choose_csv(tab, contents)
+  tab.click("Replace them")
 }
