@@ -86,6 +86,9 @@ main {
   color: var(--muted-foreground);
 }
 
+.alert:has(> ul) { display: grid; gap: 0.5rem; }
+.alert > ul { margin: 0; padding-inline-start: 1.25rem; }
+
 .legend { display: flex; flex-wrap: wrap; gap: 0.25rem 1.25rem; font-size: 0.85rem; }
 
 .legend span::before {

@@ -2,11 +2,14 @@
 // only if every station begins set up for the outgoing model.
 import ./journal { Journal }
 import ./logbook { Logbook, Record }
-import ./plan { Step }
+import ./plan { Change, Step }
 
-// `last_complete` set up the whole line, and abandoned changeovers have since made changes at the
-// stations that `changed_since` names.
-pub data Leftovers { last_complete: Record?, changed_since: Set<Text> }
+// A change that was ticked off, as its own changeover's plan had it.
+pub data MadeChange { station: Text, change: Change }
+
+// `last_complete` set up the whole line, and `made_since` is what abandoned changeovers have done
+// to it. The oldest changeover comes first, and each is in the line's order.
+pub data Leftovers { last_complete: Record?, made_since: List<MadeChange> }
 
 // Whether the newest `count` records are the ones since the last complete changeover.
 spec fn are_abandoned_since(closed: [Record], count: Int) -> Bool {
@@ -15,35 +18,47 @@ spec fn are_abandoned_since(closed: [Record], count: Int) -> Bool {
     and every at in 0..count { not closed[at].journal.progress().is_complete() }
 }
 
-spec fn has_changed(log: Journal, station: Text) -> Bool {
+spec fn has_made(log: Journal, made: MadeChange) -> Bool {
   any step: Step {
     step.phase == :fit
       and log.progress().done.has(step)
-      and log.plan.stations.get(step.station)?.name == station
+      and log.plan.stations.get(step.station) is some(station)
+      and station.name == made.station
+      and station.changes.get(step.change) == made.change
   }
 }
 
-fn changed_stations(log: Journal) -> List<Text> {
-  claim every station: Text { result.has(station) == has_changed(log, station) }
+fn changes_made(log: Journal) -> List<MadeChange> {
+  claim every made: MadeChange { result.has(made) == has_made(log, made) }
 
   run = log.replay()
-  made = log.plan.steps(:fit).filter(step => run.done.has(step))
-  made.map(step => log.plan.stations[step.station].name)
+  fitted = log.plan.steps(:fit).filter(step => run.done.has(step))
+  fitted.map(step => MadeChange {
+    station: log.plan.stations[step.station].name,
+    change: log.plan.change(step),
+  })
 }
 
 pub fn Leftovers.new(book: Logbook) -> Leftovers {
   claim every count: Int {
     if are_abandoned_since(book.closed, count) {
-      result.last_complete == book.closed.get(count) and every station: Text {
-        result.changed_since.has(station)
-          == any at in 0..count { has_changed(book.closed[at].journal, station) }
+      result.last_complete == book.closed.get(count) and every made: MadeChange {
+        result.made_since.has(made)
+          == any at in 0..count { has_made(book.closed[at].journal, made) }
       }
     }
   }
 
   abandoned = book.closed.find_where(it => it.journal.replay().is_finished()) else book.closed.size
-  Leftovers {
-    last_complete: book.closed.get(abandoned),
-    changed_since: Set.of(book.closed[..abandoned].flat_map(it => changed_stations(it.journal))),
+  var made_since = List<MadeChange>()
+  for at in reverse 0..abandoned {
+    invariant every made: MadeChange {
+      made_since.has(made)
+        == any older in at..abandoned { has_made(book.closed[older].journal, made) }
+    }
+
+    made_since.append(changes_made(book.closed[at].journal))
   }
+
+  Leftovers { last_complete: book.closed.get(abandoned), made_since }
 }

@@ -51,6 +51,10 @@ pub fn prompt(run: Changeover) -> Instruction {
   Instruction { title: "Clear to move", detail }
 }
 
+pub fn value(text: Str) -> Text {
+  if text.is_empty() { "Not used" } else { text }
+}
+
 pub fn duration(seconds: Int) -> Text {
   parts = [(seconds / 3600, "h"), (seconds / 60 % 60, "min"), (seconds % 60, "s")]
   shown = parts.filter(((count, _)) => count > 0).map(((count, unit)) => "{count} {unit}")

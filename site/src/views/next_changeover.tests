@@ -1,6 +1,6 @@
 // A plan is right only if every station is set up for the model that it changes from.
-import test_tabs { css }
-import ./helpers { import_csv, open_screen, ready_cabinet, start }
+import test_tabs { BrowserTab, css }
+import ./helpers { enter, import_csv, open_screen, ready_cabinet, start }
 
 with test_tabs
 
@@ -12,8 +12,10 @@ test "a station that an abandoned changeover has changed isn't passed over in si
   tab.type("Change to", "Brook 7 kg Eco")
   tab.click("Line")
   expect tab.texts(css(".gantry small"))[0] == "No changes"
-  expect tab.texts(css(".alert")) == [
+  expect tab.texts(css(".alert :is(p, li)")) == [
     "An abandoned changeover made changes at Cabinet. This plan is right only if every station is set up for Brook 7 kg, so check that first.",
+    "Cabinet, Base pallet nest: PN-540 → PN-600",
+    "Cabinet, Side panels: 540 mm white → 600 mm graphite",
   ]
 }
 
@@ -60,4 +62,57 @@ test "there's a warning whenever the line isn't as the plan takes it to be" {
     expect warning.contains("left the line building B.") == (is_in_doubt and is_complete)
     expect warning.contains("changes at {changed.join(", ")}.") == (is_in_doubt and not is_complete)
   }
+}
+
+fn abandon_after(tab: BrowserTab, presses: [Text]) {
+  for button in presses + ["Abandon", "Abandon it"] { tab.click(button) }
+}
+
+// The side panels are fetched too, but not swapped.
+fn abandon_with_nest_swapped() -> BrowserTab {
+  tab = start()
+  abandon_after(tab, [
+    "Fetch Base pallet nest at Cabinet",
+    "Fetch Side panels at Cabinet",
+    "Next beat",
+    "Swap Base pallet nest at Cabinet",
+  ])
+  tab
+}
+
+test "the warning lists what was changed, and not what was only fetched" {
+  tab = abandon_with_nest_swapped()
+  tab.click("Setups")
+  tab.type("Change to", "Brook 7 kg Eco")
+  for screen in ["Plan", "Line"] {
+    tab.click(screen)
+    expect tab.texts(css(".alert li")) == ["Cabinet, Base pallet nest: PN-540 → PN-600"]
+  }
+}
+
+test "changes are listed as their plans had them, oldest changeover first, in the line's order" {
+  tab = open_screen("Setups")
+  import_csv(
+    tab,
+    "Station,Kind,Item,Seconds,A,B\nDrum,Setting,Torque,5,,b\nDoor,Setting,Force,5,a,",
+  )
+  for button in ["Line", "Start changeover"] { tab.click(button) }
+  abandon_after(tab, ["Next beat", "Next beat", "Turn off Force at Door", "Set Torque at Drum"])
+  tab.click("Setups")
+  enter(tab, "Torque for B", "c")
+  enter(tab, "Station name", "Tub")
+  tab.click("Line")
+
+  // The second of these changeovers has its tick taken back.
+  for ticks in [1, 2, 1] {
+    tab.click("Start changeover")
+    abandon_after(tab, ["Next beat"] + List.filled(ticks, "Set Torque at Tub"))
+  }
+
+  expect tab.texts(css(".alert li")) == [
+    "Drum, Torque: Not used → b",
+    "Door, Force: a → Not used",
+    "Tub, Torque: Not used → c",
+    "Tub, Torque: Not used → c",
+  ]
 }
