@@ -88,6 +88,7 @@ main {
 
 .alert:has(> ul) { display: grid; gap: 0.5rem; }
 .alert > ul { margin: 0; padding-inline-start: 1.25rem; }
+.alert li strong { display: inline-block; }
 
 .legend { display: flex; flex-wrap: wrap; gap: 0.25rem 1.25rem; font-size: 0.85rem; }
 

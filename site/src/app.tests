@@ -59,8 +59,8 @@ test "nothing that the supervisor does replaces setups that can't be read" {
   tab.reload()
   for button in [
     "Next beat", "Undo", "Next beat", "Set Torque at Drum", "Next beat", "Next beat", "Next beat",
-    "Close changeover", "Watch a rehearsal", "End rehearsal", "Start changeover", "Abandon",
-    "Abandon it",
+    "Close changeover", "Watch a rehearsal", "End rehearsal",
+    "Every station is set up for Brook 7 kg", "Start changeover", "Abandon", "Abandon it",
   ] {
     tab.click(button)
     expect tab.stored(:unsent, "draft") == damaged

@@ -3,6 +3,7 @@
 import ./journal { Journal }
 import ./logbook { Logbook, Record }
 import ./plan { Change, Step }
+import ./setups { Model, Setups }
 
 // A change that was ticked off, as its own changeover's plan had it.
 pub data MadeChange { station: Text, change: Change }
@@ -61,4 +62,42 @@ pub fn Leftovers.new(book: Logbook) -> Leftovers {
   }
 
   Leftovers { last_complete: book.closed.get(abandoned), made_since }
+}
+
+// Why the line may not be set up for `model`. `other_built` names the model that the last complete
+// changeover was to, if that's another. `latest_number` is the last closed changeover's, so the same
+// reasons make a new doubt once the line has run again.
+pub data Doubt { model: Model, other_built: Text?, made_since: List<MadeChange>, latest_number: Int? }
+
+pub fn doubt(book: Logbook, line: Setups) -> Doubt? {
+  spec known = Leftovers(book)
+  spec is_other_model = known.last_complete is some(last)
+    and line.find_model(last.incoming_id, last.journal.plan.incoming) != line.outgoing
+
+  claim (result is not none) == (is_other_model or not known.made_since.is_empty())
+  claim if result is some(found) {
+    found.model == line.outgoing
+      and found.made_since == known.made_since
+      and (found.other_built is not none) == is_other_model
+  }
+
+  // A line that's just been left half changed is never taken on trust, whatever the setups say.
+  claim if book.closed.first() is some(latest) and not latest.journal.progress().is_complete() {
+    every made: MadeChange { if has_made(latest.journal, made) { result is not none } }
+  }
+
+  left = Leftovers(book)
+  var other_built: Text? = none
+  if left.last_complete is some(last) {
+    built = last.journal.plan.incoming
+    if line.find_model(last.incoming_id, built) != line.outgoing { other_built = built }
+  }
+
+  if other_built is none and left.made_since.is_empty() { return none }
+  Doubt {
+    model: line.outgoing,
+    other_built,
+    made_since: left.made_since,
+    latest_number: book.closed.first()?.number,
+  }
 }

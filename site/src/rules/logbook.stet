@@ -1,6 +1,9 @@
 // The changeover that's open, and the ones before it.
 import json { Json }
-import ./journal { Entry, Journal }
+import ./journal { Entry, Journal, Pacing }
+import ./leftovers { Doubt }
+import ./plan
+import ./setups { Setups }
 
 // A browser's storage is small, and a long line's record takes about 100 KB of it.
 const most_kept = 10
@@ -17,15 +20,30 @@ pub data Record is Json {
 // `closed` has the newest first.
 pub data Logbook is Json { open: Record? = none, closed: List<Record> = [] }
 
-pub fn Logbook.start(edit self, journal: Journal, incoming_id: Int, now: Moment) {
-  // Starting twice, as from two tabs, never wipes out a changeover that's under way.
-  claim if old @open is not none { self == old self } else { @open?.journal == journal }
-  claim if old @open is none { @open?.incoming_id == incoming_id }
+// `confirmed` is the doubt about the line that the supervisor has checked, if there was one.
+pub fn Logbook.start(edit self, line: Setups, pacing: Pacing, confirmed: Doubt?, now: Moment) {
+  spec is_unconfirmed = leftovers.doubt(old self, line) is some(doubt) and confirmed != doubt
+
+  // Nothing starts under a warning that hasn't been confirmed. Starting twice, as from two tabs,
+  // never wipes out a changeover that's under way.
+  claim if is_unconfirmed or old @open is not none {
+    self == old self
+  } else {
+    @open is some(open)
+      and open.journal == Journal { plan: plan.derive(line), pacing }
+      and open.incoming_id == line.incoming.id
+  }
+
   claim @closed == old @closed
 
   if @open is not none { return }
-  number = (@closed.first()?.number else 0) + 1
-  @open = Record { number, started: now, journal, incoming_id }
+  if leftovers.doubt(self, line) is some(doubt) and confirmed != doubt { return }
+  @open = Record {
+    number: (@closed.first()?.number else 0) + 1,
+    started: now,
+    journal: Journal { plan: plan.derive(line), pacing },
+    incoming_id: line.incoming.id,
+  }
 }
 
 // Whether this is `was` with just the open changeover's entries replaced.

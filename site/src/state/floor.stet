@@ -4,6 +4,7 @@ import storage
 import widgets/toasts
 import ../rules/crew
 import ../rules/journal { Entry, Journal }
+import ../rules/leftovers { Doubt }
 import ../rules/logbook { Logbook }
 import ./planner
 
@@ -18,6 +19,7 @@ pub var is_crew_working = false
 pub live is_unreadable = @store.is_unreadable
 pub live book = @store.value
 pub live active: Journal? = @rehearsal else @book.open?.journal
+pub live doubt: Doubt? = if @book.open is none { leftovers.doubt(@book, planner.line) } else { none }
 
 pub live is_plan_outdated =
   @active is some(active) and (active.plan != planner.work or active.pacing != planner.pacing)
@@ -32,17 +34,22 @@ fn save(make_change: pure fn(edit Logbook)) -> ignorable Bool {
     true
   })
 
-  if not was_current {
-    toasts.show("Another tab had moved on, so that wasn't recorded.", kind: :warning)
-  }
-
+  if not was_current { report_missed_save() }
   was_current
 }
 
-pub fn start() {
+fn report_missed_save() {
+  toasts.show("Another tab had moved on, so that wasn't recorded.", kind: :warning)
+}
+
+pub fn start(confirmed: Doubt?) {
+  (line, pacing, now) = (copy planner.line, planner.pacing, Clock.now())
+
+  // Setups that this tab has missed may call for another warning than the one that it showed.
+  planner.catch_up()
+  if planner.line != line { return report_missed_save() }
   if @rehearsal is not none { panic("a rehearsal has no Start button") }
-  (upcoming, incoming_id, now) = (planner.upcoming, planner.line.incoming.id, Clock.now())
-  save(saved => saved.start(upcoming, incoming_id, now))
+  save(saved => saved.start(line, pacing, confirmed, now))
 }
 
 // In a rehearsal, doing anything by hand takes over from the crew.

@@ -1,32 +1,25 @@
-import ../rules/leftovers { Leftovers }
 import ../rules/wording
 import ../state/floor
-import ../state/planner
 
 // Says so if the logbook gives reason to doubt that the line is set up for the outgoing model. It
-// doesn't stop the changeover, since the crew may have put the stations back without the page.
+// adds no steps, since the crew may have put the stations back without the page.
 pub view LeftoverWarning() {
-  live left = Leftovers(floor.book)
-  live last = @left.last_complete
-  live changed = Set.of(@left.made_since.map(made => made.station)).keys()
-  live is_other_model = @last is some(last)
-    and planner.line.find_model(last.incoming_id, last.journal.plan.incoming)
-      != planner.line.outgoing
+  doubt = floor.doubt else return
+  stations = Set.of(doubt.made_since.map(made => made.station)).keys()
 
-  if not @is_other_model and @changed.is_empty() { return }
   <div class="alert warning">
     <p>
-      if @is_other_model and @last is some(last) {
-        "The last complete changeover left the line building {last.journal.plan.incoming}. "
+      if doubt.other_built is some(built) {
+        "The last complete changeover left the line building {built}. "
       }
-      if not @changed.is_empty() {
-        "An abandoned changeover made changes at {@changed.join(", ")}. "
+      if not stations.is_empty() {
+        "An abandoned changeover made changes at {stations.join(", ")}. "
       }
-      "This plan is right only if every station is set up for {planner.line.outgoing.name}, so check that first."
+      "This plan is right only if every station is set up for {doubt.model.name}, so check that first."
     </p>
-    if not @changed.is_empty() {
+    if not stations.is_empty() {
       <ul>
-        for at, made in @left.made_since key at {
+        for at, made in doubt.made_since key at {
           (from, to) = (wording.value(made.change.from), wording.value(made.change.to))
           <li>"{made.station}, {made.change.name}: " <strong>"{from} → {to}"</strong></li>
         }

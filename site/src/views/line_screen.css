@@ -15,6 +15,17 @@
   box-shadow: 0 4px 16px #0f182914;
 }
 
+.confirmation {
+  flex-basis: 100%;
+  align-items: center;
+  padding-block: 0.3rem 0.8rem;
+  border-bottom: 1px solid var(--border);
+  font-size: 1.1rem;
+  font-weight: 600;
+}
+
+.confirmation input { flex: none; width: 1.35rem; height: 1.35rem; margin: 0; }
+
 .prompt { flex: 1 1 19rem; }
 .prompt strong { font-size: 1.1rem; }
 p { color: var(--muted-foreground); }

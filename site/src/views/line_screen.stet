@@ -2,6 +2,7 @@
 import icons { Icon }
 import widgets/dialog
 import ../rules/changeover { Changeover }
+import ../rules/leftovers { Doubt }
 import ../rules/wording
 import ../state/floor
 import ../state/planner
@@ -30,6 +31,8 @@ pub view LineScreen() {
   <Conveyor run={@run}/>
   if floor.active is none {
     <LeftoverWarning/>
+    // The box starts over for another model or another warning.
+    <StartControls key={floor.doubt} doubt={floor.doubt}/>
     <Briefing/>
   } else {
     <Controls run={@run} can_undo={not @shown.entries.is_empty()}/>
@@ -48,13 +51,25 @@ view Tally(run: Changeover) {
   </dl>
 }
 
-view Briefing() {
-  fetches = planner.work.steps(:fetch).size.with_noun("thing", "things")
-  changes = planner.work.steps(:fit).size.with_noun("change", "changes")
+view StartControls(doubt: Doubt?) {
+  var confirmed: Doubt? = none
+  live is_ready = @confirmed == doubt
 
   <section class="panel controls">
+    if doubt?.model is some(model) {
+      <label class="confirmation">
+        <input
+          type="checkbox"
+          checked={@is_ready}
+          on.change={@confirmed = if checked { doubt } else { none }}
+        />
+        "Every station is set up for {model.name}"
+      </label>
+    }
     <div class="prompt">
-      <strong>"Ready to change over"</strong>
+      <strong>
+        if @is_ready { "Ready to change over" } else { "Check the stations, and tick the box" }
+      </strong>
       <p>
         "Start early to fetch, and call the first beat as the last old unit leaves the first station."
       </p>
@@ -64,14 +79,21 @@ view Briefing() {
     </button>
     <button
       class="primary big"
+      aria-disabled={not @is_ready}
       on.click={
-        floor.start()
-        Window.focus("next-beat")
+        floor.start(@confirmed)
+        if floor.active is not none { Window.focus("next-beat") }
       }
     >
       "Start changeover"
     </button>
   </section>
+}
+
+view Briefing() {
+  fetches = planner.work.steps(:fetch).size.with_noun("thing", "things")
+  changes = planner.work.steps(:fit).size.with_noun("change", "changes")
+
   <ol class="briefing">
     <li class="panel">
       <h2><Icon name={icons.forklift}/>"{fetches} to fetch early"</h2>

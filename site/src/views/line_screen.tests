@@ -151,3 +151,10 @@ test "a beat that can't be saved is reported, and is saved with the next" {
   tab.reload()
   expect tally(tab)[0] == "2"
 }
+
+test "an edit that couldn't be saved isn't taken for another tab's at Start" {
+  tab = open_tab("/")
+  tab.set_storage_full(true)
+  for button in ["Setups", "Remove station", "Line", "Start changeover"] { tab.click(button) }
+  expect tally(tab) == ["0", "0", "0 of 23"]
+}

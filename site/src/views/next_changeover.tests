@@ -1,6 +1,6 @@
 // A plan is right only if every station is set up for the model that it changes from.
-import test_tabs { BrowserTab, css }
-import ./helpers { enter, import_csv, open_screen, ready_cabinet, start }
+import test_tabs { BrowserTab, css, open_tab }
+import ./helpers { enter, import_csv, open_screen, ready_cabinet, start, tally }
 
 with test_tabs
 
@@ -32,7 +32,11 @@ const whole_changeover: List<Text> = [
 
 type Afterward = nothing | undo | swap | choose_third | import_again
 
-test "there's a warning whenever the line isn't as the plan takes it to be" {
+const box = css(".confirmation input")
+
+fn has_started(tab: BrowserTab) -> Bool { tab.is_visible("Abandon") }
+
+test "there's a warning to confirm whenever the line isn't as the plan takes it to be" {
   presses = whole_changeover[..each(1, 2, 6, 7)]
   afterward = each(Afterward.nothing, :undo, :swap, :choose_third, :import_again)
   is_complete = presses == whole_changeover
@@ -61,6 +65,14 @@ test "there's a warning whenever the line isn't as the plan takes it to be" {
     expect warning.is_empty() == not is_in_doubt
     expect warning.contains("left the line building B.") == (is_in_doubt and is_complete)
     expect warning.contains("changes at {changed.join(", ")}.") == (is_in_doubt and not is_complete)
+  }
+
+  expect tab.is_visible(box) == is_in_doubt
+  tab.click("Start changeover")
+  expect has_started(tab) == not is_in_doubt
+  if is_in_doubt {
+    for button in [box, "Start changeover"] { tab.click(button) }
+    expect has_started(tab)
   }
 }
 
@@ -105,7 +117,7 @@ test "changes are listed as their plans had them, oldest changeover first, in th
 
   // The second of these changeovers has its tick taken back.
   for ticks in [1, 2, 1] {
-    tab.click("Start changeover")
+    for button in ["Every station is set up for A", "Start changeover"] { tab.click(button) }
     abandon_after(tab, ["Next beat"] + List.filled(ticks, "Set Torque at Tub"))
   }
 
@@ -115,4 +127,73 @@ test "changes are listed as their plans had them, oldest changeover first, in th
     "Tub, Torque: Not used → c",
     "Tub, Torque: Not used → c",
   ]
+}
+
+const brook_box = "Every station is set up for Brook 7 kg"
+
+test "a rehearsal needs no tick, and each Start needs its own" {
+  tab = abandon_with_nest_swapped()
+  tab.click("Setups")
+  tab.type("Change to", "Brook 7 kg Eco")
+  for button in ["Line", "Watch a rehearsal", "End rehearsal", "Start changeover"] {
+    tab.click(button)
+  }
+
+  expect not has_started(tab)
+  for button in [brook_box, brook_box, "Start changeover"] { tab.click(button) }
+  expect not has_started(tab)
+  for button in [brook_box, "Start changeover"] { tab.click(button) }
+  expect tally(tab)[2] == "0 of 5" and tab.count(css(".alert")) == 0
+  abandon_after(tab, [])
+  expect tab.count(css(".alert li")) == 1 and not tab.is_checked(brook_box)
+}
+
+test "after a complete changeover, only another model needs the tick, which is for that one alone" {
+  set_time_limit(120s)
+  tab = start()
+  while not tab.is_visible("Close changeover") {
+    step = css(".blocking label:nth-child(1 of :not(.done, .waiting)) input")
+    fetch = css(".blocking .phases > :first-child label:nth-child(1 of :not(.done)) input")
+    tab.click([fetch, step].first_where(it => tab.is_visible(it)) else "Next beat")
+  }
+
+  tab.click("Close changeover")
+  expect tab.count(css(".alert")) == 0 and not tab.is_visible(box)
+  other = open_screen("Setups")
+  other.type("Change from", "Brook 7 kg")
+  for button in ["Start changeover", brook_box] { tab.click(button) }
+  other.type("Change from", "Brook 7 kg Eco")
+  expect not tab.is_checked("Every station is set up for Brook 7 kg Eco")
+  other.type("Change from", "Brook 7 kg")
+  tab.click("Start changeover")
+  expect not tab.is_checked(brook_box) and not has_started(tab)
+}
+
+test "the tick outlasts another tab's change of the new model, but not its Start" {
+  tab = abandon_with_nest_swapped()
+  tab.click(brook_box)
+  other = open_screen("Setups")
+  other.type("Change to", "Brook 7 kg Eco")
+  expect tab.is_checked(brook_box)
+  abandon_after(other, ["Line", brook_box, "Start changeover"])
+  expect not tab.is_checked(brook_box)
+}
+
+test "a tick doesn't count if the tab has missed another model or another changeover" {
+  missed = each("draft", "logbook")
+  tab = abandon_with_nest_swapped()
+  shown = tab.stored(:unsent, missed)
+  if missed == "draft" {
+    open_screen("Setups").type("Change from", "Brook 7 kg Eco")
+  } else {
+    abandon_after(tab, [brook_box, "Start changeover", "Next beat"])
+  }
+
+  unseen = tab.stored(:unsent, missed)
+  tab.store(:unsent, missed, shown)
+  tab.click(brook_box)
+  tab.store(:unsent, missed, unseen, is_heard: false)
+  for _ in 0..2 { tab.click("Start changeover") }
+  expect not has_started(tab) and not tab.is_checked(box)
+  expect tab.has_text(css(".toast"), "Another tab")
 }

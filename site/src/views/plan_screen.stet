@@ -30,7 +30,7 @@ pub view PlanScreen() {
       "The changeover that's open keeps the plan it started with. This one is for next time."
     </p>
   }
-  if floor.book.open is none { <LeftoverWarning/> }
+  <LeftoverWarning/>
   if @change_count == 0 {
     <p class="nothing">"There's nothing to change. Enter what each model needs under Setups."</p>
   } else {

@@ -55,7 +55,14 @@ test "the timeline draws each station's beats to scale" {
 
 test "an earlier changeover's report is kept" {
   tab = run_with_holds()
-  for button in ["Line", "Abandon", "Abandon it", "Start changeover", "Report"] {
+  for button in [
+    "Line",
+    "Abandon",
+    "Abandon it",
+    "Every station is set up for Brook 7 kg",
+    "Start changeover",
+    "Report",
+  ] {
     tab.click(button)
   }
 
