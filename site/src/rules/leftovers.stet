@@ -65,9 +65,14 @@ pub fn Leftovers.new(book: Logbook) -> Leftovers {
 }
 
 // Why the line may not be set up for `model`. `other_built` names the model that the last complete
-// changeover was to, if that's another. `latest_number` is the last closed changeover's, so the same
-// reasons make a new doubt once the line has run again.
-pub data Doubt { model: Model, other_built: Text?, made_since: List<MadeChange>, latest_number: Int? }
+// changeover was to, if that's another. `latest_number` is the last closed changeover's, so the
+// same reasons make a new doubt once the line has run again.
+pub data Doubt {
+  model: Model,
+  other_built: Text?,
+  made_since: List<MadeChange>,
+  latest_number: Int?,
+}
 
 pub fn doubt(book: Logbook, line: Setups) -> Doubt? {
   spec known = Leftovers(book)
@@ -83,7 +88,9 @@ pub fn doubt(book: Logbook, line: Setups) -> Doubt? {
 
   // A line that's just been left half changed is never taken on trust, whatever the setups say.
   claim if book.closed.first() is some(latest) and not latest.journal.progress().is_complete() {
-    every made: MadeChange { if has_made(latest.journal, made) { result is not none } }
+    every made: MadeChange {
+      if has_made(latest.journal, made) { result is not none }
+    }
   }
 
   left = Leftovers(book)

@@ -56,7 +56,7 @@ fn tidied(typed: Str) -> Text {
 pub fn name_from(typed: Str) -> Name? { Name.of(tidied(typed)) }
 
 // An earlier version saved names without tidying them.
-fn name_key(name: Str) -> Text { unicode.name_key(tidied(name)) }
+pub fn name_key(name: Str) -> Text { unicode.name_key(tidied(name)) }
 
 pub fn is_same_name(a: Str, b: Str) -> Bool { name_key(a) == name_key(b) }
 

@@ -19,7 +19,12 @@ pub var is_crew_working = false
 pub live is_unreadable = @store.is_unreadable
 pub live book = @store.value
 pub live active: Journal? = @rehearsal else @book.open?.journal
-pub live doubt: Doubt? = if @book.open is none { leftovers.doubt(@book, planner.line) } else { none }
+
+pub live doubt: Doubt? = if @book.open is none {
+  leftovers.doubt(@book, planner.line)
+} else {
+  none
+}
 
 pub live is_plan_outdated =
   @active is some(active) and (active.plan != planner.work or active.pacing != planner.pacing)
