@@ -3,18 +3,27 @@ import json { Json }
 import ./journal { Entry, Journal, Pacing }
 import ./leftovers { Doubt }
 import ./plan
-import ./setups { Setups }
+import ./setups { Model, Setups }
 
 // A browser's storage is small, and a long line's record takes about 100 KB of it.
 const most_kept = 10
 
-// `incoming_id` finds the new model in the setups, even if it's renamed. Early records don't have
-// it.
+// The ids find the two models in the setups, even if they're renamed. Early records don't have them.
 pub data Record is Json {
   key number: Int,
   started: Moment,
   journal: Journal,
   incoming_id: Int? = none,
+  outgoing_id: Int? = none,
+}
+
+// Finds its outgoing and incoming models. One that's gone isn't mistaken for the other, even if that
+// has taken its name.
+pub fn Record.models_in(self, line: Setups) -> (Model?, Model?) {
+  outgoing = line.find_model(@outgoing_id, @journal.plan.outgoing)
+  incoming = line.find_model(@incoming_id, @journal.plan.incoming)
+  if outgoing != incoming { return (outgoing, incoming) }
+  if incoming?.id == @incoming_id { (none, incoming) } else { (outgoing, none) }
 }
 
 // `closed` has the newest first.
@@ -32,6 +41,7 @@ pub fn Logbook.start(edit self, line: Setups, pacing: Pacing, confirmed: Doubt?,
     @open is some(open)
       and open.journal == Journal { plan: plan.derive(line), pacing }
       and open.incoming_id == line.incoming.id
+      and open.outgoing_id == line.outgoing.id
   }
 
   claim @closed == old @closed
@@ -43,6 +53,7 @@ pub fn Logbook.start(edit self, line: Setups, pacing: Pacing, confirmed: Doubt?,
     started: now,
     journal: Journal { plan: plan.derive(line), pacing },
     incoming_id: line.incoming.id,
+    outgoing_id: line.outgoing.id,
   }
 }
 

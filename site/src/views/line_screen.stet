@@ -9,6 +9,7 @@ import ../state/planner
 import ../state/screens
 import ./checklists { Checklists }
 import ./conveyor { Conveyor }
+import ./correction_warning { CorrectionWarning }
 import ./leftover_warning { LeftoverWarning }
 
 pub view LineScreen() {
@@ -35,6 +36,9 @@ pub view LineScreen() {
     <StartControls key={floor.doubt} doubt={floor.doubt}/>
     <Briefing/>
   } else {
+    if floor.rehearsal is none and floor.book.open is some(open) {
+      <CorrectionWarning open={open}/>
+    }
     <Controls run={@run} can_undo={not @shown.entries.is_empty()}/>
     if not @run.is_finished() { <Checklists run={@run}/> }
   }

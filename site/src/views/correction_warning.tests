@@ -1,0 +1,122 @@
+import test_tabs { BrowserTab, css, open_tab }
+import ./helpers { enter, import_csv, open_screen, start, tally }
+
+with test_tabs
+
+fn warning(tab: BrowserTab) -> Text { tab.texts(css(".alert")).join(" ") }
+
+fn listed(tab: BrowserTab) -> List<Text> { tab.texts(css(".alert li")) }
+
+test "Line names each correction, for as long as the setups have it" {
+  (line, setups) = (start(), open_screen("Setups"))
+  setups.click("Edit Drum")
+  enter(setups, "Bolt torque for Cascade 9 kg", "32 Nm")
+  setups.click("Edit Cabinet")
+  enter(setups, "Clinch force for Cascade 9 kg", "36 kN")
+  for _ in 0..2 {
+    expect listed(line) == ["Cabinet, Clinch force: 36 kN", "Drum, Bolt torque: 32 Nm"]
+    expect warning(line).contains("Cascade 9 kg now needs") and tally(line)[2] == "0 of 27"
+    line.reload()
+  }
+
+  enter(setups, "Clinch force for Cascade 9 kg", "32 kN")
+  setups.click("Edit Drum")
+  enter(setups, "Bolt torque for Cascade 9 kg", "30 Nm")
+  expect warning(line) == ""
+  setups.click("Edit Controls")
+  enter(setups, "Wi-Fi module for Cascade 9 kg", "")
+  expect listed(line) == ["Controls, Wi-Fi module: Not used"]
+}
+
+test "a model's name, seconds, the gap and other models raise nothing, but a removed model does" {
+  set_time_limit(120s)
+  (line, setups) = (start(), open_screen("Plan"))
+  enter(setups, "Empty slots", "4")
+  for button in ["Setups", "Edit Drum", "Add or rename models"] { setups.click(button) }
+  enter(setups, "Name of model Cascade 9 kg", "Cascade")
+  enter(setups, "Name of model Brook 7 kg", each("Brook 7 kg", "Brook", "Cascade 9 kg"))
+  setups.click("Done")
+  enter(setups, "Seconds to change Tub cradle", "200")
+  setups.type("Change to", "Brook 7 kg Eco")
+  setups.click("Edit Controls")
+  enter(setups, "Firmware for Brook 7 kg Eco", "BR 4")
+  expect warning(line) == ""
+  setups.click("Swap the models")
+  expect warning(line) == ""
+  for button in ["Add or rename models", "Remove model Cascade"] { setups.click(button) }
+  expect warning(line).starts_with("Cascade 9 kg is gone from the setups")
+    and listed(line).is_empty()
+}
+
+fn import_drum(tab: BrowserTab, models: Str, torques: Str) {
+  tab.click("Setups")
+  import_csv(tab, "Station,Kind,Item,Seconds,{models}\nDrum,Setting,Torque,5,{torques}")
+  tab.click("Line")
+}
+
+fn start_drum(models: Str) -> BrowserTab {
+  tab = open_tab("/")
+  import_drum(tab, models, "1,2")
+  tab.click("Start changeover")
+  tab
+}
+
+test "models that are gone are named, and are found again if they're imported" {
+  tab = start_drum("A,B")
+  for (models, subject) in [("X,B", "A is"), ("A,X", "B is"), ("X,Y", "A and B are")] {
+    import_drum(tab, models, "7,8")
+    expect warning(tab).starts_with("{subject} gone from the setups") and listed(tab).is_empty()
+  }
+
+  import_drum(tab, "X,B,A", "7,2,1")
+  expect warning(tab) == ""
+}
+
+test "the old model is still gone if the new one takes its name" {
+  tab = start_drum("A,B")
+  import_drum(tab, "X,B", "1,2")
+  for button in ["Setups", "Add or rename models"] { tab.click(button) }
+  enter(tab, "Name of model B", "A")
+  for button in ["Done", "Line"] { tab.click(button) }
+  expect warning(tab).starts_with("A is gone from the setups")
+}
+
+test "the steps stay as planned and beats go on, with the warning up until it's closed" {
+  tab = start_drum("A,B")
+  import_drum(tab, "A,B", "1,3")
+  tab.click("Next beat")
+  expect tab.texts(css(".words")) == ["Set Torque 1 → 2"]
+  for button in ["Set Torque at Drum", "Next beat", "Next beat", "Next beat", "Close changeover"] {
+    expect listed(tab) == ["Drum, Torque: 3"]
+    tab.click(button)
+  }
+
+  expect warning(tab) == ""
+}
+
+test "a changeover that was saved without the old model's id finds that by name" {
+  tab = start_drum("A,B")
+  saved = tab.stored(:unsent, "logbook") else panic("it wasn't saved")
+  expect saved.contains("outgoing_id")
+  tab.store(:unsent, "logbook", saved.replace("outgoing_id", "unknown"))
+  tab.reload()
+  expect warning(tab) == ""
+  import_drum(tab, "B,A", "3,1")
+  expect listed(tab) == ["Drum, Torque: 3"]
+}
+
+test "the sample's values aren't given as corrections when the setups can't be read" {
+  tab = start_drum("Brook 7 kg,Cascade 9 kg")
+  tab.store(:unsent, "draft", "[oops")
+  tab.reload()
+  expect warning(tab) == "The saved setups couldn't be read, so this is the sample line."
+}
+
+test "a rehearsal isn't shown the corrections to another tab's real changeover" {
+  practice = open_tab("/")
+  practice.click("Watch a rehearsal")
+  import_drum(start_drum("A,B"), "A,B", "1,3")
+  expect warning(practice) == ""
+  practice.click("End rehearsal")
+  expect listed(practice) == ["Drum, Torque: 3"]
+}
