@@ -38,13 +38,15 @@ The first visit has a made-up line of eight stations. Press **Watch a rehearsal*
 - A new item that's half entered is dropped when its screen, station or models change.
 - Ten reports are kept, and the warning before Start knows only of those ten changeovers.
 - One person uses a browser at a time. Its storage has no lock, so of two presses in different tabs within about 5 ms, one can be lost.
-- An open changeover's stations and items are matched to the setups by name, so renaming one that has a change raises the warning about a correction.
+- An open changeover's stations and items are matched to the setups by name, so renaming one that has a change raises the warning about a correction. It then lists the new name with its value, and the old one as "Not used". A change of case or spacing isn't a new name.
+- A value that's the same for both models, and is corrected for both, calls for no change and raises no warning.
+- A changeover that an earlier version started finds its old model by name, so renaming that model makes Line say that it's gone.
 
 ## Its rules
 
 ### Proved
 
-These hold for every line, every gap and every order of beats and ticks. The claims are in site/src/rules, apart from the last.
+These hold for every line, every gap and every order of beats and ticks. The claims are in site/src/rules, apart from the last two.
 
 | Rule | File |
 |-|-|
@@ -60,32 +62,38 @@ These hold for every line, every gap and every order of beats and ticks. The cla
 | A saved changeover is rebuilt with its own plan and gap. Only a beat moves the line, and a tick or an untick changes only its own step. Each is recorded if the rules allow it, and otherwise changes nothing. | journal.stet |
 | Undo takes back exactly the last beat, tick or untick that was recorded. | journal.stet |
 | Beats, ticks and Undo leave the open changeover's plan and the closed changeovers alone. Starting again never replaces one that's open. Closing keeps the last ten that had a beat. | logbook.stet |
-| The last complete changeover is found among those that are kept, and so are just the stations at which an abandoned one has made a change since. | leftovers.stet |
+| The last complete changeover is found among those that are kept, and so are just the changes that abandoned ones have made since, with the values that their plans had. Their order is only tested. | leftovers.stet |
+| The line is in doubt just when there's such a change, or the last complete changeover's model isn't the one to change from. Finding that model in the setups is only tested. | leftovers.stet |
+| No changeover starts while the line is in doubt, unless that same doubt has been confirmed. Otherwise, if none is open, one starts with the plan that the setups give. That the box confirms it, and when the box clears, are only tested. | logbook.stet |
+| An item is named as a correction just when the plan and the setups call for different changes to it, and its value is the new model's. If none is named, the plan has every change that's needed, and no other. Finding the two models, and which names count as the same, are only tested. | corrections.stet |
 | The report charges each held beat to the station that wasn't ready, and ranks the worst station first. The stations' holds add up to its total. | report.stet |
 | The report's counts of beats and of lost units, each station's beats in the timeline, and the steps that the line waited for, with the beats that each was open, are those of the journal. | report.stet |
 | `floor.save`, which saves the logbook, is never called during a rehearsal. For Start and Close, which a rehearsal doesn't offer, that's checked on every call. That nothing else saves the logbook is only tested. | app.stet |
+| `Setups.replace_with`, which replaces all the setups, is called only after a question has been answered yes. What the question says is only tested. | app.stet |
 
 Three definitions say what those words mean, and are worth reading against the brief: `Plan.calls_for` in plan.stet has which steps there are, `last_old_place` and `first_new_place` in belt.stet have where the units are, and rulebook.stet has what each beat and tick does. The page never runs them, and they call none of its code.
 
 ### Where the proofs stop
 
-- They begin at the setups or the journal that a function is given, and end at the value that it returns. Apart from the rehearsal's, no claim covers site/src/state or site/src/views: that a button sends the right entry, that Start passes on the plan and gap on screen, or that the page draws what it's given.
-- A changeover's claims are about its own plan. They don't say that the line began set up for the outgoing model, or that the setups haven't been corrected since.
-- The rehearsal's claim assumes Stet's experimental model of a page's state.
+- They begin at the setups or the journal that a function is given, and end at the value that it returns. Apart from the two in app.stet, no claim covers site/src/state or site/src/views: that a button sends the right entry, that Start passes on the setups, gap and tick on screen, or that the page draws what it's given.
+- A changeover's claims are about its own plan. They don't say that the line began set up for the outgoing model, or that anyone acts on a correction.
+- The claims in app.stet assume Stet's experimental model of a page's state.
 - They're about calls that return. Only `Belt.slot` is also proved never to panic.
 - A journal that's been edited by hand can have entries that the rules refuse. Those do nothing, and so does the Undo that removes one.
 - The page knows only what's been ticked, and can't tell whether the work was really done.
 
 ### Checked as the page runs
 
-The limits on the gap and on seconds, and that a name isn't blank, are checked on what's typed, imported or read from storage. Each edit and import is checked for a newly repeated name, and each press on Line for whether the tab was showing what's saved.
+The limits on the gap and on seconds, and that a name isn't blank, are checked on what's typed, imported or read from storage. Each edit and import is checked for a newly repeated name, each press on Line for whether the tab was showing the changeovers that are saved, and Start for the setups too.
 
 ### Only tested
 
 - The Line and Report screens, against a plain model of the belt, through whole changeovers with two tabs, reloads and Undo. The tabs take turns, or one misses the other's save.
-- Editing, against a plain sheet, and CSV, by reading back generated setups.
+- Editing, against a plain sheet, which includes what a new item gives the models that are off screen.
+- CSV, by reading back generated setups, and that an import keeps a generated file's order or refuses it.
 - That each field outside a form keeps its text when the page is left, and never saves it for another model, item or station.
-- When the warning about earlier changeovers shows, including the match of their models to the setups.
+- When the warning about earlier changeovers shows, including the match of their models to the setups, and that Start then waits for the box.
+- The list of corrections and its order, against a plain sheet under generated edits.
 - The forecast, against a simulated crew on generated lines.
 - By examples: tidying what's typed, all wording, the report's headline, times and download, the order of tied stations, saving, use by keyboard, which model the next changeover starts from, and the rest of what the page draws.
 
@@ -96,7 +104,10 @@ The limits on the gap and on seconds, and that a name isn't blank, are checked o
 - New fixtures and parts are fetched early. There's nothing to fetch for a removal or a setting.
 - Values are compared as text. Extra spaces and invisible characters are dropped as a value is entered, but case counts, since mA isn't MA. A blank means that the model doesn't use the item.
 - A changeover keeps the plan that it started with, whatever is edited later. Closing a complete one makes its new model the one to change from next, even if that's been renamed or imported again. If it's gone from the setups, or they can't be read, the page says so and leaves them alone.
-- If a tab has missed another's save, its next press on Line isn't recorded. It catches up, and says so.
+- A correction is any difference in a change's kind, old value or new value, or a change that's added or dropped. Corrections are listed in the setups' order, followed by planned items that the setups no longer have, as "Not used". None is shown in a rehearsal, or while the setups can't be read.
+- The box before Start also clears on a reload, on leaving Line, and after a rehearsal.
+- If another tab changes the number of stations while the question about replacing them is up, it's asked again.
+- If a tab has missed another's save of a changeover, its next press on Line isn't recorded, and nor is a Start if it has missed a change to the setups. It catches up, and says so.
 - Two models, two stations, or two items at one station can't share a name, whatever its case or spacing. Any that an earlier version let through stay until they're renamed.
 
 ## The code
@@ -106,6 +117,7 @@ site/src/rules has plain types and functions, site/src/state has what's stored, 
 The page uses Stet's look, data_table, sortable, undo, uploads, icons, dialog, toasts, tabs, menus, tooltips and shortcuts. It leaves out these parts:
 
 - data_table's grid, since ordinary fields are easier to discover and to use by touch.
+- data_table in the two warnings, which are plain lists with a line for each item.
 - diff_view, which compares prose and code, where this page compares pairs of values.
 - combobox, since values are free text and a line has few models.
 - zoomable and panes, since the line only needs to scroll sideways and nothing needs resizing.
