@@ -65,7 +65,7 @@ These hold for every line, every gap and every order of beats and ticks. The cla
 | The last complete changeover is found among those that are kept, and so are just the changes that abandoned ones have made since, with the values that their plans had. Their order is only tested. | leftovers.stet |
 | The line is in doubt just when there's such a change, or the last complete changeover's model isn't the one to change from. Finding that model in the setups is only tested. | leftovers.stet |
 | No changeover starts while the line is in doubt, unless that same doubt has been confirmed. Otherwise, if none is open, one starts with the plan that the setups give. That the box confirms it, and when the box clears, are only tested. | logbook.stet |
-| An item is named as a correction just when the plan and the setups call for different changes to it, and its value is the new model's. If none is named, the plan has every change that's needed, and no other. Finding the two models, and which names count as the same, are only tested. | corrections.stet |
+| If no correction is found, the plan has every change that the setups call for, and no other. The comparison names just the items whose changes differ, each with its new value. Passing that list on, finding the two models, and which names count as the same are only tested. | corrections.stet |
 | The report charges each held beat to the station that wasn't ready, and ranks the worst station first. The stations' holds add up to its total. | report.stet |
 | The report's counts of beats and of lost units, each station's beats in the timeline, and the steps that the line waited for, with the beats that each was open, are those of the journal. | report.stet |
 | `floor.save`, which saves the logbook, is never called during a rehearsal. For Start and Close, which a rehearsal doesn't offer, that's checked on every call. That nothing else saves the logbook is only tested. | app.stet |

@@ -8,7 +8,7 @@ import ./setups { Model, Setups }
 // A browser's storage is small, and a long line's record takes about 100 KB of it.
 const most_kept = 10
 
-// The ids find the two models in the setups, even if they're renamed. Early records don't have them.
+// The ids find the two models in the setups, even if they're renamed. Early records lack them.
 pub data Record is Json {
   key number: Int,
   started: Moment,
@@ -17,8 +17,8 @@ pub data Record is Json {
   outgoing_id: Int? = none,
 }
 
-// Finds its outgoing and incoming models. One that's gone isn't mistaken for the other, even if that
-// has taken its name.
+// Finds its outgoing and incoming models. One that's gone isn't mistaken for the other, even if
+// that has taken its name.
 pub fn Record.models_in(self, line: Setups) -> (Model?, Model?) {
   outgoing = line.find_model(@outgoing_id, @journal.plan.outgoing)
   incoming = line.find_model(@incoming_id, @journal.plan.incoming)
