@@ -14,8 +14,21 @@ The first visit has a made-up line of eight stations. Press **Watch a rehearsal*
 
 1. **Setups.** The planner puts the stations in order, and enters each model's fixtures, parts and settings, with the time that each takes to change. Setups can also go to and from a spreadsheet, as CSV.
 2. **Plan.** This lists what can be fetched early and what needs the station empty. A chart forecasts the output that each width of gap would lose.
-3. **Line.** The supervisor calls one beat at a time, by the button or the N key, and ticks off steps as the gap passes. Undo takes back a mistaken beat or tick.
+3. **Line.** The supervisor calls one beat at a time, by the button or the N key, and ticks off steps as the gap passes. Undo takes back a mistaken beat, tick or send.
 4. **Report.** This ranks the stations that held up the line, lists the steps that they still had open, and draws the changeover beat by beat. The last ten closed changeovers are kept, apart from any that had no beats.
+
+## Sharing a few setters
+
+**Setters** on Plan takes a whole number from 1 to 20, and is saved like the gap. Blank means a crew at every station, and then none of this section applies. A changeover keeps the number that it started with.
+
+- **The forecast** has the first beat at 0 s, and beats come evenly, held or not. Stations with changes are begun in the line's order, each as soon as it's empty and a setter is free. The lowest-numbered free setter does all its changes. Work that ends exactly on a beat is in time for it.
+- **Plan** shows and prints each setter's route, or that they're spare. It names the fewest setters that would hold the line no longer than a crew at every station would, at this gap, or says that 20 aren't enough.
+- **On Line,** a station needs a setter while it's empty and has a change left, fetched or not. Without one it's waiting, and its changes can't be ticked. Fetching and unticking need no setter.
+  - A setter is free once their station's last change is ticked. Free setters go at once to waiting stations, the lowest number to the earliest in the line. That includes a station that an untick reopens.
+  - **Send a setter,** on a waiting station's card, brings any setter there. The station that they leave keeps its ticks, and waits. Nothing else takes a setter off unfinished work.
+  - Undo takes back a send too, and always puts the setters back where they were.
+- **A rehearsal** that's left alone follows the routes, and holds as forecast. After someone takes over, Play still completes it.
+- **The report** charges a hold to the station that wasn't ready, even if it was kept waiting. It also lists the stations that waited, in the line's order, with the number of beats that left each waiting, held or not. The timeline marks those beats, and the download has them in a last column.
 
 ## Keeping a wrong setup off the line
 
@@ -33,6 +46,7 @@ The first visit has a made-up line of eight stations. Press **Watch a rehearsal*
 
 - The belt moves as one piece, so a station that isn't ready holds the whole line.
 - Parts and settings wait for an empty station, as fixtures do.
+- Any setter can do any change, two never share a station, and walking isn't counted. Nor is fetching.
 - A hold counts only when a beat is called. A long wait with no press isn't in the report.
 - Removing a station, an item or a model doesn't ask, and relies on Undo. That lasts until a reload, or until another tab saves the setups or the gap.
 - A new item that's half entered is dropped when its screen, station or models change.
