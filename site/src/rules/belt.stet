@@ -1,8 +1,10 @@
 // The conveyor. It moves as one piece, so everything on it goes one station forward or nothing
 // does. The old model's units come first, then a gap of empty slots, and then the new model's.
 
+pub const widest_gap = 99
+
 // With no gap, a station would never be empty, and so could never be changed.
-pub type Gap = Int where 1 <= it <= 99, "must be from 1 to 99 slots"
+pub type Gap = Int where 1 <= it <= widest_gap, "must be from 1 to 99 slots"
 
 // Units are numbered away from the gap, so the last old unit and the first new one are both 1.
 pub type Slot = old_unit(Int) | empty | new_unit(Int)

@@ -1,4 +1,5 @@
-import ./plan { Step }
+import ./journal { Pacing }
+import ./plan { Change, Plan, StationPlan, Step }
 import ./setups { Kind, Name, Setups, WorkSeconds }
 
 fn add(
@@ -35,3 +36,34 @@ pub const set_torque = Step { station: 0, change: 1, phase: :fit }
 pub const remove_jig = Step { station: 2, change: 0, phase: :fit }
 pub const fetch_trim = Step { station: 2, change: 1, phase: :fetch }
 pub const stock_trim = Step { station: 2, change: 1, phase: :fit }
+
+fn plan_of(stations: [List<Change>]) -> Plan {
+  Plan {
+    outgoing: "Old",
+    incoming: "New",
+    stations: stations.map(changes => StationPlan { name: "Station", changes }),
+  }
+}
+
+fn change_taking(seconds: WorkSeconds, kind: Kind) -> Change {
+  Change { kind, name: "X", from: "1", to: "2", seconds }
+}
+
+pub fn settings_taking(stations: [List<WorkSeconds>]) -> Plan {
+  plan_of(stations.map(times => times.map(seconds => change_taking(seconds, :setting))))
+}
+
+// The numbers are small so that setters often finish together, or exactly on a beat.
+pub type FewSeconds = Int where 0 <= it <= 4
+pub type Few = Int where 1 <= it <= 4
+pub data SmallLine { work: List<List<(FewSeconds, Kind)>>, gap: Few, beat_seconds: Few, setters: Few }
+
+pub fn SmallLine.plan(self) -> Plan {
+  plan_of(@work[..min(@work.size, 8)].map(changes => {
+    changes[..min(changes.size, 3)].map(((seconds, kind)) => change_taking(seconds, kind))
+  }))
+}
+
+pub fn SmallLine.pacing(self) -> Pacing {
+  Pacing { gap: @gap, beat_seconds: @beat_seconds, setters: @setters }
+}

@@ -5,10 +5,12 @@ import ./belt { Gap }
 import ./changeover { Changeover }
 import ./plan { Plan, Step }
 import ./rulebook { Progress }
+import ./setters { SetterCount }
 
 pub type BeatSeconds = Int where 1 <= it <= 3600, "must be from 1 to 3,600 seconds"
 
-pub data Pacing is Json { gap: Gap, beat_seconds: BeatSeconds }
+// With no number of setters, every station has its own crew.
+pub data Pacing is Json { gap: Gap, beat_seconds: BeatSeconds, setters: SetterCount? = none }
 
 pub type Entry = beat | tick(Step) | untick(Step)
 pub Entry is Json

@@ -26,7 +26,7 @@ fn nearby_outcomes(work: Plan, pacing: Pacing) -> List<Outcome> {
 fn advice(work: Plan, pacing: Pacing) -> Text {
   held = outcome(work, pacing).held
   expected = "Expect the line to be held for {wording.beats(held)}."
-  smooth = forecast.smallest_smooth_gap(work, pacing.beat_seconds) else return expected
+  smooth = forecast.smallest_smooth_gap(work, pacing) else return expected
   if smooth > pacing.gap { return "{expected} A gap of {smooth} would keep it moving." }
   if smooth < pacing.gap {
     return "The line should keep moving, and a gap of {smooth} would be enough."
