@@ -1,18 +1,22 @@
-// A changeover that's under way: where the belt is, what's been ticked off, and each beat so far.
+// A changeover that's under way: where the belt and the setters are, what's been ticked off, and
+// each beat so far.
 import ./belt { Belt, Gap }
 import ./plan { Plan, Step }
+import ./setters { Roster, SetterCount }
 
 // A beat in which the line stood still. `open` is what the station still had to do.
 pub data Hold { station: Size, open: List<Step> }
 
-// `moves` is how far the belt had gone once this beat was called.
-pub data Beat { moves: Size, hold: Hold? }
+// `moves` is how far the belt had gone once this beat was called, and `waiting` has the stations
+// that it left waiting for a setter.
+pub data Beat { moves: Size, hold: Hold?, waiting: List<Size> = [] }
 
 pub type Changeover {
   pub readonly plan: Plan,
   pub readonly belt: Belt,
   pub readonly done: Set<Step>,
   pub readonly beats: List<Beat>,
+  pub readonly roster: Roster,
 }
   // Nothing at a station has been changed while an old unit is in it, or has yet to reach it.
   claim every step in @done {
@@ -36,17 +40,43 @@ pub type Changeover {
       hold.station < @plan.stations.size and hold.station == beat.moves - @belt.gap
     }
   }
+  // No setter is at a station that has a unit in it.
+  claim every place in @roster.places {
+    if place is some(station) { @belt.first_new_place() < station < @belt.last_old_place() }
+  }
+  // Each station that needs a setter has one or is waiting, and no other does.
+  claim every station: Size { @roster.covers(station) == @needs_setter(station) }
+
+spec fn Changeover.needs_setter(self, station: Size) -> Bool {
+  @roster.places.size > 0
+    and @belt.first_new_place() < station < @belt.last_old_place()
+    and any step: Step {
+      step.station == station
+        and step.phase == :fit
+        and @plan.calls_for(step)
+        and not @done.has(step)
+    }
+}
+
+fn has_change_left(plan: Plan, done: Set<Step>, station: Size) -> Bool {
+  claim result == any step: Step {
+    step.station == station and step.phase == :fit and plan.calls_for(step) and not done.has(step)
+  }
+
+  station < plan.stations.size and plan.steps_at(station, :fit).any(step => not done.has(step))
+}
 
 fn fetching(step: Step) -> Step { Step { ..step, phase: :fetch } }
 
 fn fitting(step: Step) -> Step { Step { ..step, phase: :fit } }
 
-pub fn Changeover.new(take plan: Plan, gap: Gap) -> Changeover {
+pub fn Changeover.new(take plan: Plan, gap: Gap, setter_count: SetterCount?) -> Changeover {
   // It begins with the last old unit in the first station, and nothing done.
   claim result.plan == old plan and result.belt.gap == gap
   claim result.belt.last_old_place() == 0 and result.done.size == 0 and result.beats.is_empty()
+  claim result.roster.places == List.filled(setter_count else 0, none)
 
-  Changeover { plan, belt: Belt { gap }, done: Set(), beats: [] }
+  Changeover { plan, belt: Belt { gap }, done: Set(), beats: [], roster: Roster(setter_count) }
 }
 
 // Why a step can't be ticked, or its tick can't be taken back.
@@ -56,6 +86,7 @@ pub table Lock     | reason: Str {
   new_unit_entered | "A new unit has already entered."
   not_fetched      | "Fetch it first."
   already_fitted   | "It's already in place."
+  no_setter        | "This station is waiting for a setter."
 }
 
 pub fn Changeover.lock(self, step: Step) -> Lock? {
@@ -69,6 +100,7 @@ pub fn Changeover.lock(self, step: Step) -> Lock? {
       :new_unit_entered => step.station <= @belt.first_new_place()
       :not_fetched => step.phase == :fit and @plan.calls_for(fetch) and not @done.has(fetch)
       :already_fitted => step.phase == :fetch and @done.has(Step { ..step, phase: :fit })
+      :no_setter => step.phase == :fit and @roster.waiting.has(step.station)
     }
   }
 
@@ -81,6 +113,7 @@ pub fn Changeover.lock(self, step: Step) -> Lock? {
 
   if slot is :old_unit(_) { return :old_unit_to_come }
   if @plan.has_step(fetching(step)) and not @done.has(fetching(step)) { return :not_fetched }
+  if @roster.waiting.has(step.station) and not @done.has(step) { return :no_setter }
   none
 }
 
@@ -89,9 +122,14 @@ pub fn Changeover.mark(edit self, step: Step, is_done: Bool) -> Bool {
   spec is_empty = old (@belt.first_new_place() < step.station < @belt.last_old_place())
   spec fetch = Step { ..step, phase: :fetch }
   spec is_at_hand = old (@done.has(fetch) or not @plan.calls_for(fetch))
+  spec is_staffed = old (@roster.places.is_empty() or @roster.places.has(step.station))
 
-  // Whatever is at hand can be fitted in an empty station, and what isn't can always be fetched.
-  claim if @plan.calls_for(step) and step.phase == :fit { result == (is_empty and is_at_hand) }
+  // Whatever is at hand can be fitted in an empty station that has a crew or a setter, and what
+  // isn't can always be fetched. Taking a tick back needs nobody.
+  claim if @plan.calls_for(step) and step.phase == :fit {
+    result == (is_empty and is_at_hand and (is_staffed or old @done.has(step)))
+  }
+
   claim if step.phase == :fetch and not is_at_hand { result }
   claim result == (old @lock(step) is none)
   claim if result { @done.has(step) == is_done } else { identical(self, old self) }
@@ -100,6 +138,14 @@ pub fn Changeover.mark(edit self, step: Step, is_done: Bool) -> Bool {
 
   if @lock(step) is not none { return false }
   if is_done { _ = @done.add(step) } else { _ = @done.swap_remove(step) }
+  if step.phase == :fit and @roster.has_setters() {
+    if has_change_left(@plan, @done, step.station) {
+      @roster.request(step.station)
+    } else {
+      @roster.release(step.station)
+    }
+  }
+
   true
 }
 
@@ -157,7 +203,7 @@ pub fn Changeover.advance(edit self) -> Bool {
   claim result == not old @is_finished()
   claim @belt.moves == old @belt.moves + (if result and held_by is none { 1 } else { 0 })
   claim if result {
-    @beats == old @beats + [Beat { moves: @belt.moves, hold: held_by }]
+    @beats == old @beats + [Beat { moves: @belt.moves, hold: held_by, waiting: @roster.waiting }]
   } else {
     identical(self, old self)
   }
@@ -166,8 +212,13 @@ pub fn Changeover.advance(edit self) -> Bool {
 
   if @is_finished() { return false }
   hold = @next_hold()
-  if hold is none { @belt.move() }
-  @beats.push(Beat { moves: @belt.moves, hold })
+  if hold is none {
+    emptied = @belt.moves
+    @belt.move()
+    if has_change_left(@plan, @done, emptied) { @roster.request(emptied) }
+  }
+
+  @beats.push(Beat { moves: @belt.moves, hold, waiting: @roster.waiting })
   true
 }
 

@@ -1,8 +1,9 @@
 import ./helpers {
-  fetch_cradle, fetch_trim, remove_jig, set_torque, stock_trim, swap_cradle, three_stations,
+  fetch_cradle, fetch_trim, remove_jig, set_torque, settings_taking, stock_trim, swap_cradle,
+  three_stations,
 }
 
-fn begin(gap: Gap) -> Changeover { Changeover(plan.derive(three_stations()), gap) }
+fn begin(gap: Gap) -> Changeover { Changeover(plan.derive(three_stations()), gap, none) }
 
 fn tick(edit run: Changeover, steps: [Step]) {
   for step in steps { expect run.mark(step, true) }
@@ -50,4 +51,39 @@ test "it ends when the first new unit rolls off the line" {
   for _ in 0..4 { expect run.advance() }
   expect run.is_finished() and run.belt.slot(3) == :new_unit(1)
   expect not run.advance()
+}
+
+// Returns a changeover in which every station has just been emptied.
+fn emptied(line: Plan, setter_count: SetterCount) -> Changeover {
+  var run = Changeover(line, 9, setter_count)
+  for _ in line.stations { expect run.advance() }
+  run
+}
+
+fn change_at(station: Size) -> Step { Step { station, change: 0, phase: :fit } }
+
+test "a change needs a setter, which is the last reason to be given" {
+  var run = emptied(plan.derive(three_stations()), 1)
+  expect run.roster.places == [0] and run.roster.waiting == [2]
+  expect run.lock(stock_trim) == :not_fetched
+  tick(edit run, [fetch_trim])
+  expect run.lock(stock_trim) == :no_setter and not run.mark(stock_trim, true)
+  tick(edit run, [fetch_cradle, swap_cradle, set_torque, stock_trim])
+  expect run.roster.places == [2] and run.roster.waiting.is_empty()
+}
+
+test "a station that's reopened waits, and is served before later ones that have waited longer" {
+  var run = emptied(settings_taking([[5], [5], [5]]), 1)
+  tick(edit run, [change_at(0)])
+  expect run.mark(change_at(0), false)
+  expect run.roster.places == [1] and run.lock(change_at(0)) == :no_setter
+  tick(edit run, [change_at(1)])
+  expect run.roster.places == [0] and run.roster.waiting == [2]
+}
+
+test "the lowest-numbered free setter goes, whoever had the station before" {
+  var run = emptied(settings_taking([[5], [5], [5]]), 3)
+  tick(edit run, [change_at(2), change_at(1)])
+  expect run.mark(change_at(2), false)
+  expect run.roster.places == [0, 2, none]
 }

@@ -32,7 +32,7 @@ test "the forecast is what happens when the crew keeps to time" (
   gap: SmallGap,
 ) {
   line = line_of(jobs[..min(jobs.size, 10)])
-  var run = Changeover(line, gap)
+  var run = Changeover(line, gap, none)
   while not run.is_finished() { expect journal.apply(edit run, crew.next_entry(run, 60)) }
   held = List.filled_by(line.stations.size, at => run.beats.count(beat => beat.hold?.station == at))
   expect holds(line, Pacing { gap, beat_seconds: 60 }) == held

@@ -56,7 +56,13 @@ pub fn settings_taking(stations: [List<WorkSeconds>]) -> Plan {
 // The numbers are small so that setters often finish together, or exactly on a beat.
 pub type FewSeconds = Int where 0 <= it <= 4
 pub type Few = Int where 1 <= it <= 4
-pub data SmallLine { work: List<List<(FewSeconds, Kind)>>, gap: Few, beat_seconds: Few, setters: Few }
+
+pub data SmallLine {
+  work: List<List<(FewSeconds, Kind)>>,
+  gap: Few,
+  beat_seconds: Few,
+  setters: Few,
+}
 
 pub fn SmallLine.plan(self) -> Plan {
   plan_of(@work[..min(@work.size, 8)].map(changes => {

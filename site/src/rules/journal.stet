@@ -18,12 +18,12 @@ pub Entry is Json
 // It has its own copy of the plan, so later edits to the setups can't disturb it.
 pub data Journal is Json { plan: Plan, pacing: Pacing, entries: List<Entry> = [] }
 
-pub spec fn Journal.progress(self) -> Progress { rulebook.progress(@plan, @pacing.gap, @entries) }
+pub spec fn Journal.progress(self) -> Progress { rulebook.progress(@plan, @pacing, @entries) }
 
 // Whether every entry took effect. Only editing the saved text by hand can make this false.
 pub spec fn Journal.has_no_refusals(self) -> Bool {
   every at, entry in @entries {
-    rulebook.progress(@plan, @pacing.gap, @entries[..at]).allows(entry)
+    rulebook.progress(@plan, @pacing, @entries[..at]).allows(entry)
   }
 }
 
@@ -45,10 +45,10 @@ pub fn apply(edit run: Changeover, entry: Entry) -> Bool {
 pub fn Journal.replay(self) -> Changeover {
   claim @progress().describes(result)
 
-  var run = Changeover(@plan, @pacing.gap)
+  var run = Changeover(@plan, @pacing.gap, @pacing.setters)
   for at, entry in @entries {
     // The run agrees with the rulebook after every entry, and not just at the end.
-    invariant rulebook.progress(@plan, @pacing.gap, @entries[..at]).describes(run)
+    invariant rulebook.progress(@plan, @pacing, @entries[..at]).describes(run)
 
     _ = apply(edit run, entry)
   }

@@ -2,20 +2,23 @@
 // must never call the code that does the work: one slip would then change both.
 import ./belt { Gap }
 import ./changeover { Beat, Changeover }
-import ./journal { Entry }
+import ./journal { Entry, Pacing }
 import ./plan { Plan, Step }
 
-// A beat that was called. `moves` is how far the belt had then gone, and `done` what was ticked.
-pub spec data Call { moves: Int, held_by: Int?, done: SpecSet<Step> }
+// A beat that was called. `moves` is how far the belt had then gone, `done` what was ticked, and
+// `waiting` the stations that it left waiting.
+pub spec data Call { moves: Int, held_by: Int?, done: SpecSet<Step>, waiting: List<Int> }
 
-pub spec data Progress { plan: Plan, gap: Gap, moves: Int, done: SpecSet<Step>, calls: List<Call> }
+// `places` has each setter's station, and is empty if every station has its own crew.
+pub spec data Progress { plan: Plan, gap: Gap, moves: Int, done: SpecSet<Step>, calls: List<Call>, places: List<Size?> }
 
 // Where a changeover stands after these entries. One that isn't allowed changes nothing.
-pub spec fn progress(plan: Plan, gap: Gap, entries: [Entry]) -> Progress {
-  claim result.plan == plan and result.gap == gap
+pub spec fn progress(plan: Plan, pacing: Pacing, entries: [Entry]) -> Progress {
+  claim result.plan == plan and result.gap == pacing.gap
+  claim result.places.size == (pacing.setters else 0)
 
-  last = entries.last() else return Progress { plan, gap, moves: 0, done: SpecSet(), calls: [] }
-  before = progress(plan, gap, entries[..entries.size - 1])
+  last = entries.last() else return Progress { plan, gap: pacing.gap, moves: 0, done: SpecSet(), calls: [], places: List.filled(pacing.setters else 0, none) }
+  before = progress(plan, pacing, entries[..entries.size - 1])
   if before.allows(last) { before.after(last) } else { before }
 }
 
@@ -26,10 +29,42 @@ spec fn Progress.has_new_reached(self, station: Int) -> Bool { @moves > station 
 
 pub spec fn Progress.is_complete(self) -> Bool { @has_new_reached(@plan.stations.size) }
 
+spec fn Progress.needs_setter(self, station: Int) -> Bool {
+  @places.size > 0 and @has_old_left(station) and not @has_new_reached(station) and any step: Step {
+    step.station == station and step.phase == :fit and @plan.calls_for(step) and not @done.has(step)
+  }
+}
+
+spec fn Progress.is_waiting(self, station: Int) -> Bool {
+  @needs_setter(station) and every place in @places { place != station }
+}
+
+// These are in the line's order.
+spec fn Progress.waiting(self) -> List<Int> {
+  range_list(0, @plan.stations.size).filter(station => @is_waiting(station))
+}
+
+// A setter whose station is finished is free, and the lowest-numbered free setter goes to the
+// earliest waiting station. One entry frees one setter or opens one station, so nobody else can go.
+spec fn Progress.dispatched(self) -> Progress {
+  kept = @places.map(place => if place is some(station) and @needs_setter(station) { place } else { none })
+  freed = Progress { ..self, places: kept }
+  setter = kept.find(none) else return freed
+  station = range_list(0, @plan.stations.size).find_where(at => @is_waiting(at)) else return freed
+  freed.with_setter_at(setter, station)
+}
+
+spec fn Progress.with_setter_at(self, setter: Size, station: Size) -> Progress {
+  Progress {
+    ..self,
+    places: List.filled_by(@places.size, at => if at == setter { some(station) } else { @places[at] }),
+  }
+}
+
 pub spec fn Progress.allows(self, entry: Entry) -> Bool {
   match entry {
     :beat => not @is_complete()
-    :tick(step) => not @done.has(step) and @is_unlocked(step)
+    :tick(step) => not @done.has(step) and @is_unlocked(step) and (step.phase == :fetch or @places.is_empty() or @places.has(step.station))
     :untick(step) => @done.has(step) and @is_unlocked(step)
   }
 }
@@ -46,21 +81,23 @@ pub spec fn Progress.is_unlocked(self, step: Step) -> Bool {
 // Only a beat moves the belt or counts in the report, and a beat never ticks anything.
 pub spec fn Progress.after(self, entry: Entry) -> Progress {
   match entry {
-    :tick(step) => Progress { ..self, done: @done.with_key(step) }
-    :untick(step) => Progress { ..self, done: @done.without(step) }
-    :beat => Progress { ..self, moves: @next_call().moves, calls: @calls + [@next_call()] }
+    :tick(step) => Progress { ..self, done: @done.with_key(step) }.dispatched()
+    :untick(step) => Progress { ..self, done: @done.without(step) }.dispatched()
+    :beat => @after_beat()
   }
 }
 
 // The line is held if the station in front of the first new unit has a step left.
-spec fn Progress.next_call(self) -> Call {
+spec fn Progress.after_beat(self) -> Progress {
   station = @moves - @gap
   is_held = any step: Step {
     step.station == station and @plan.calls_for(step) and not @done.has(step)
   }
 
-  if is_held { return Call { moves: @moves, held_by: station, done: @done } }
-  Call { moves: @moves + 1, held_by: none, done: @done }
+  next = if is_held { self } else { Progress { ..self, moves: @moves + 1 }.dispatched() }
+  held_by: Int? = if is_held { station } else { none }
+  call = Call { moves: next.moves, held_by, done: @done, waiting: next.waiting() }
+  Progress { ..next, calls: @calls + [call] }
 }
 
 // Whether the page's own Changeover says just what this does.
@@ -69,6 +106,7 @@ pub spec fn Progress.describes(self, run: Changeover) -> Bool {
     and run.belt.gap == @gap
     and run.belt.moves == @moves
     and (every step: Step { run.done.has(step) == @done.has(step) })
+    and run.roster.places == @places
     and run.beats.size == @calls.size
     and every at, call in @calls { call.describes(run.beats[at], @plan) }
 }
@@ -80,6 +118,7 @@ pub spec fn Call.waited_for(self, step: Step, plan: Plan) -> Bool {
 
 pub spec fn Call.describes(self, beat: Beat, plan: Plan) -> Bool {
   if beat.moves != @moves { return false }
+  if any station: Size { beat.waiting.has(station) != @waiting.has(station) } { return false }
   hold = beat.hold else return @held_by is none
   @held_by == hold.station and every step: Step {
     hold.open.count_of(step) == if @waited_for(step, plan) { 1 } else { 0 }

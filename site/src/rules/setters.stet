@@ -4,3 +4,39 @@
 pub const most_setters = 20
 
 pub type SetterCount = Int where 1 <= it <= most_setters, "must be from 1 to 20, or blank"
+
+// Where the setters are. `places` has each one's station, or none if they're free, so nobody can be
+// in two places. With a crew at every station there are no setters, and nothing waits.
+pub type Roster { pub readonly places: List<Size?>, pub readonly waiting: List<Size> }
+  // No station has two setters.
+  claim every one, place in @places {
+    every other in 0..@places.size { place is none or other == one or @places[other] != place }
+  }
+  // No station waits if it has a setter, or while one is free.
+  claim every station in @waiting { not @places.has(station) }
+  claim @waiting.is_empty() or (@places.size > 0 and not @places.has(none))
+
+pub fn Roster.new(count: SetterCount?) -> Roster {
+  Roster { places: List.filled(count else 0, none), waiting: [] }
+}
+
+pub fn Roster.has_setters(self) -> Bool { not @places.is_empty() }
+
+pub fn Roster.setter_at(self, station: Size) -> Size? { @places.find(station) }
+
+// Whether the station has a setter, or is waiting for one.
+pub fn Roster.covers(self, station: Size) -> Bool { @places.has(station) or @waiting.has(station) }
+
+// A station that has come to need a setter takes the lowest-numbered free one, or waits.
+pub fn Roster.request(edit self, station: Size) {
+  if not @has_setters() or @covers(station) { return }
+  if @places.find(none) is some(setter) { @places[setter] = station } else { @waiting.push(station) }
+}
+
+// The setter at a finished station goes on to the earliest that's waiting, or is free.
+pub fn Roster.release(edit self, station: Size) {
+  setter = @setter_at(station) else return
+  next = @waiting.min()
+  @places[setter] = next
+  @waiting.retain(other => other != next)
+}
