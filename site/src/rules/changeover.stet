@@ -149,6 +149,11 @@ pub fn Changeover.mark(edit self, step: Step, is_done: Bool) -> Bool {
   true
 }
 
+// Sends a setter to a waiting station. Returns false if there's no such setter or station.
+pub fn Changeover.send(edit self, setter: Size, station: Size) -> Bool {
+  @roster.send(setter, station)
+}
+
 // Returns what a station has left to do, with the fetching first.
 pub fn Changeover.open_steps(self, station: Size) -> List<Step> {
   require station < @plan.stations.size

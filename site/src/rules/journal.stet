@@ -12,7 +12,7 @@ pub type BeatSeconds = Int where 1 <= it <= 3600, "must be from 1 to 3,600 secon
 // With no number of setters, every station has its own crew.
 pub data Pacing is Json { gap: Gap, beat_seconds: BeatSeconds, setters: SetterCount? = none }
 
-pub type Entry = beat | tick(Step) | untick(Step)
+pub type Entry = beat | tick(Step) | untick(Step) | send(setter: Size, station: Size)
 pub Entry is Json
 
 // It has its own copy of the plan, so later edits to the setups can't disturb it.
@@ -39,6 +39,7 @@ pub fn apply(edit run: Changeover, entry: Entry) -> Bool {
     :beat => run.advance()
     :tick(step) => not run.done.has(step) and run.mark(step, true)
     :untick(step) => run.done.has(step) and run.mark(step, false)
+    :send(setter, station) => run.send(setter, station)
   }
 }
 
@@ -75,7 +76,7 @@ pub fn Journal.undo(edit self) {
   _ = @entries.pop()
 }
 
-// This is here for its claim: Undo puts everything back as it was before the last beat or tick.
+// This is here for its claim: Undo puts everything back as it was before the last entry.
 pub fn undo_takes_back(before: Journal, entry: Entry) -> Journal {
   claim if before.progress().allows(entry) { result == before }
 

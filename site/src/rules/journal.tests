@@ -38,3 +38,22 @@ test "undo does nothing when there's nothing to take back" {
   journal.undo()
   expect journal == begin() and undo_takes_back(journal, :beat) == journal
 }
+
+test "a setter can be sent only to a waiting station, and undo brings them back" {
+  var journal = Journal { ..begin(), pacing: Pacing { gap: 3, beat_seconds: 60, setters: 1 } }
+  for entry in [Entry.beat, :send(0, 2), :beat, :beat, :send(0, 0), :send(0, 1), :send(1, 2)] {
+    journal.record(entry)
+  }
+
+  expect journal.entries == [:beat, :beat, :beat]
+  journal.record(:send(0, 2))
+  expect journal.replay().roster.places == [2] and journal.replay().roster.waiting == [0]
+  journal.undo()
+  expect journal.replay().roster.places == [0] and journal.replay().roster.waiting == [2]
+}
+
+test "nobody can be sent where every station has its own crew" {
+  var journal = begin()
+  for entry in [Entry.beat, :send(0, 0)] { journal.record(entry) }
+  expect journal.entries == [:beat]
+}

@@ -66,6 +66,7 @@ pub spec fn Progress.allows(self, entry: Entry) -> Bool {
     :beat => not @is_complete()
     :tick(step) => not @done.has(step) and @is_unlocked(step) and (step.phase == :fetch or @places.is_empty() or @places.has(step.station))
     :untick(step) => @done.has(step) and @is_unlocked(step)
+    :send(setter, station) => setter < @places.size and @is_waiting(station)
   }
 }
 
@@ -83,6 +84,7 @@ pub spec fn Progress.after(self, entry: Entry) -> Progress {
   match entry {
     :tick(step) => Progress { ..self, done: @done.with_key(step) }.dispatched()
     :untick(step) => Progress { ..self, done: @done.without(step) }.dispatched()
+    :send(setter, station) => @with_setter_at(setter, station)
     :beat => @after_beat()
   }
 }

@@ -40,3 +40,14 @@ pub fn Roster.release(edit self, station: Size) {
   @places[setter] = next
   @waiting.retain(other => other != next)
 }
+
+// Sends a setter to a waiting station, and the one that they leave waits instead. Returns false if
+// there's no such setter, or the station isn't waiting.
+pub fn Roster.send(edit self, setter: Size, station: Size) -> Bool {
+  if setter >= @places.size or not @waiting.has(station) { return false }
+  left = @places[setter] else panic("nobody is free while a station waits")
+  @places[setter] = station
+  @waiting.retain(other => other != station)
+  @waiting.push(left)
+  true
+}
