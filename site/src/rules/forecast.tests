@@ -1,6 +1,6 @@
-import ./changeover { Changeover }
 import ./crew
 import ./helpers { SmallLine, settings_taking, three_stations }
+import ./journal { Journal }
 import ./plan { Change }
 
 test "a wider gap means fewer holds" {
@@ -32,8 +32,14 @@ test "the forecast is what happens when the crew keeps to time" (
   gap: SmallGap,
 ) {
   line = line_of(jobs[..min(jobs.size, 10)])
-  var run = Changeover(line, gap, none)
-  while not run.is_finished() { expect journal.apply(edit run, crew.next_entry(run, 60)) }
+  var log = Journal { plan: line, pacing: Pacing { gap, beat_seconds: 60 } }
+  var run = log.replay()
+  while crew.next_entry(log) is some(entry) {
+    expect journal.apply(edit run, entry)
+    log.entries.push(entry)
+  }
+
+  expect run.is_finished()
   held = List.filled_by(line.stations.size, at => run.beats.count(beat => beat.hold?.station == at))
   expect holds(line, Pacing { gap, beat_seconds: 60 }) == held
 }

@@ -10,14 +10,29 @@ import ./plan { Plan, Step }
 pub spec data Call { moves: Int, held_by: Int?, done: SpecSet<Step>, waiting: List<Int> }
 
 // `places` has each setter's station, and is empty if every station has its own crew.
-pub spec data Progress { plan: Plan, gap: Gap, moves: Int, done: SpecSet<Step>, calls: List<Call>, places: List<Size?> }
+pub spec data Progress {
+  plan: Plan,
+  gap: Gap,
+  moves: Int,
+  done: SpecSet<Step>,
+  calls: List<Call>,
+  places: List<Size?>,
+}
 
 // Where a changeover stands after these entries. One that isn't allowed changes nothing.
 pub spec fn progress(plan: Plan, pacing: Pacing, entries: [Entry]) -> Progress {
   claim result.plan == plan and result.gap == pacing.gap
   claim result.places.size == (pacing.setters else 0)
 
-  last = entries.last() else return Progress { plan, gap: pacing.gap, moves: 0, done: SpecSet(), calls: [], places: List.filled(pacing.setters else 0, none) }
+  last = entries.last() else return Progress {
+    plan,
+    gap: pacing.gap,
+    moves: 0,
+    done: SpecSet(),
+    calls: [],
+    places: List.filled(pacing.setters else 0, none),
+  }
+
   before = progress(plan, pacing, entries[..entries.size - 1])
   if before.allows(last) { before.after(last) } else { before }
 }
@@ -47,7 +62,12 @@ spec fn Progress.waiting(self) -> List<Int> {
 // A setter whose station is finished is free, and the lowest-numbered free setter goes to the
 // earliest waiting station. One entry frees one setter or opens one station, so nobody else can go.
 spec fn Progress.dispatched(self) -> Progress {
-  kept = @places.map(place => if place is some(station) and @needs_setter(station) { place } else { none })
+  kept = @places.map(place => if place is some(station) and @needs_setter(station) {
+    place
+  } else {
+    none
+  })
+
   freed = Progress { ..self, places: kept }
   setter = kept.find(none) else return freed
   station = range_list(0, @plan.stations.size).find_where(at => @is_waiting(at)) else return freed
@@ -57,14 +77,20 @@ spec fn Progress.dispatched(self) -> Progress {
 spec fn Progress.with_setter_at(self, setter: Size, station: Size) -> Progress {
   Progress {
     ..self,
-    places: List.filled_by(@places.size, at => if at == setter { some(station) } else { @places[at] }),
+    places: List.filled_by(@places.size, at => if at == setter {
+      some(station)
+    } else {
+      @places[at]
+    }),
   }
 }
 
 pub spec fn Progress.allows(self, entry: Entry) -> Bool {
   match entry {
     :beat => not @is_complete()
-    :tick(step) => not @done.has(step) and @is_unlocked(step) and (step.phase == :fetch or @places.is_empty() or @places.has(step.station))
+    :tick(step) => not @done.has(step)
+      and @is_unlocked(step)
+      and (step.phase == :fetch or @places.is_empty() or @places.has(step.station))
     :untick(step) => @done.has(step) and @is_unlocked(step)
     :send(setter, station) => setter < @places.size and @is_waiting(station)
   }

@@ -30,7 +30,11 @@ pub fn Roster.covers(self, station: Size) -> Bool { @places.has(station) or @wai
 // A station that has come to need a setter takes the lowest-numbered free one, or waits.
 pub fn Roster.request(edit self, station: Size) {
   if not @has_setters() or @covers(station) { return }
-  if @places.find(none) is some(setter) { @places[setter] = station } else { @waiting.push(station) }
+  if @places.find(none) is some(setter) {
+    @places[setter] = station
+  } else {
+    @waiting.push(station)
+  }
 }
 
 // The setter at a finished station goes on to the earliest that's waiting, or is free.

@@ -90,11 +90,7 @@ pub fn end_rehearsal() {
   @is_crew_working = false
 }
 
-fn next_crew_entry() -> Entry? {
-  practice = try @rehearsal
-  run = practice.replay()
-  if run.is_finished() { none } else { crew.next_entry(run, practice.pacing.beat_seconds) }
-}
+fn next_crew_entry() -> Entry? { crew.next_entry(try @rehearsal) }
 
 task play_rehearsal {
   run while @is_crew_working

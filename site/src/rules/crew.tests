@@ -1,0 +1,71 @@
+import random
+import ./forecast
+import ./helpers { SmallLine, settings_taking }
+import ./journal { Pacing }
+
+// Plays the rest of a rehearsal, and returns the stations that each setter goes to.
+fn play(edit log: Journal) -> List<List<Size>> {
+  var run = log.replay()
+  var visited = run.roster.places.map(_ => List<Size>())
+  while next_entry(log) is some(entry) {
+    expect journal.apply(edit run, entry)
+    log.entries.push(entry)
+    for setter, place in run.roster.places {
+      if place is some(station) and visited[setter].last() != station {
+        visited[setter].push(station)
+      }
+    }
+  }
+
+  expect run.is_finished()
+  visited
+}
+
+test "a rehearsal that's left alone follows the routes, and holds as forecast" (small: SmallLine) {
+  var log = Journal { plan: small.plan(), pacing: small.pacing() }
+  routes = forecast.routes(log.plan, log.pacing)
+  expect play(edit log) == routes.map(route => route.map(job => job.station))
+  beats = log.replay().beats
+  for job in forecast.schedule(log.plan, log.pacing) {
+    expect beats.count(beat => beat.hold?.station == job.station) == job.held
+    for at, beat in beats {
+      is_early = job.setter is not none and at * log.pacing.beat_seconds < job.start
+      expect beat.waiting.has(job.station) == (beat.moves > job.station and is_early)
+    }
+  }
+}
+
+test "the crew completes a rehearsal, whatever was done by hand" (small: SmallLine, seed: u16) {
+  var log = Journal { plan: small.plan(), pacing: small.pacing() }
+  var choices = random.new(seed)
+  steps = log.plan.steps(:fetch) + log.plan.steps(:fit)
+  for _ in 0..choices.below(60) {
+    step = steps.get(choices.below(steps.size + 1)) else {
+      log.record(:beat)
+      continue
+    }
+
+    log.record(match choices.below(5) {
+      0 => :tick(step)
+      1 => :untick(step)
+      2 => :send(choices.below(small.setters), step.station)
+      3 => :beat
+      else => next_entry(log) else break
+    })
+  }
+
+  _ = play(edit log)
+}
+
+test "a setter who's been sent elsewhere starts there at once, and takes the time allowed" {
+  var log = Journal {
+    plan: settings_taking([[600], [120]]),
+    pacing: Pacing { gap: 2, beat_seconds: 60, setters: 1 },
+    entries: [:beat, :beat, :send(0, 1)],
+  }
+
+  expect play(edit log) == [[1, 0]]
+
+  // They work from 1:00 to 3:00 and then to 13:00, and the first station was due at 2:00.
+  expect log.replay().beats_held() == 11
+}
