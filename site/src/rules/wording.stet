@@ -63,4 +63,6 @@ pub fn duration(seconds: Int) -> Text {
 
 pub fn beats(count: Int) -> Text { count.with_noun("beat", "beats") }
 
+pub fn setter(index: Size) -> Text { "Setter {index + 1}" }
+
 expect [0, 45, 60, 150, 3605].map(duration) == ["0 s", "45 s", "1 min", "2 min 30 s", "1 h 5 s"]

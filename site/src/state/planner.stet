@@ -7,6 +7,7 @@ import ../rules/belt { Gap }
 import ../rules/journal { BeatSeconds, Journal, Pacing }
 import ../rules/plan
 import ../rules/sample
+import ../rules/setters { SetterCount }
 import ../rules/setups { Item, Name, Setups, Station }
 
 data Draft is Json { setups: Setups, pacing: Pacing }
@@ -41,6 +42,8 @@ pub fn set_gap(gap: Gap) { @store.change(draft => draft.pacing.gap = gap) }
 pub fn set_beat_seconds(seconds: BeatSeconds) {
   @store.change(draft => draft.pacing.beat_seconds = seconds)
 }
+
+pub fn set_setters(count: SetterCount?) { @store.change(draft => draft.pacing.setters = count) }
 
 // An open changeover remembers a model's id, so not even Undo may free one for another model.
 fn save(edited: Setups) {

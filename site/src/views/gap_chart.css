@@ -1,6 +1,6 @@
 .panel.gap-chart { grid-template-columns: minmax(0, 2fr) minmax(0, 3fr); gap: 1.25rem 3rem; }
 .stack { --gap: 0.75rem; }
-.fields { display: grid; grid-template-columns: 1fr 1fr; gap: 1rem; }
+.fields { display: grid; grid-template-columns: repeat(3, 1fr); align-items: end; gap: 1rem; }
 .bars { display: flex; gap: 2px; }
 
 .bars button {

@@ -3,6 +3,7 @@ import ../rules/belt { Gap }
 import ../rules/forecast
 import ../rules/journal { Pacing }
 import ../rules/plan { Plan }
+import ../rules/setters { most_setters }
 import ../rules/wording
 import ../state/planner
 
@@ -62,9 +63,24 @@ pub view GapChart(work: Plan, pacing: Pacing) {
             on.change={planner.set_beat_seconds(value)}
           />
         </label>
+        <label>
+          "Setters"
+          <input
+            id="setters"
+            inputmode="numeric"
+            value={pacing.setters}
+            on.change={planner.set_setters(value)}
+          />
+        </label>
       </div>
+      if pacing.setters is not none { <FewestSetters work={work} pacing={pacing}/> }
       <small class="muted">
-        "This assumes that everything is fetched early, and that each station has its own crew."
+        "This assumes that everything is fetched early, and that "
+        if pacing.setters is none {
+          "each station has its own crew. If a few setters share the work, enter how many."
+        } else {
+          "walking takes no time. Leave Setters blank for a crew at every station."
+        }
       </small>
     </div>
     <div class="stack">
@@ -80,6 +96,18 @@ pub view GapChart(work: Plan, pacing: Pacing) {
       </div>
     </div>
   </section>
+}
+
+view FewestSetters(work: Plan, pacing: Pacing) {
+  <p class="fewest" role="status">
+    if forecast.fewest_setters(work, pacing) is some(count) {
+      "At this gap, " <strong>{count.with_noun("setter", "setters")}</strong>
+      " would be the fewest to hold the line no longer than a crew at every station."
+    } else {
+      "At this gap, " <strong>"{most_setters} setters aren't enough"</strong>
+      " to hold the line no longer than a crew at every station."
+    }
+  </p>
 }
 
 view Bar(option: Outcome, most_lost: Int, is_chosen: Bool) {

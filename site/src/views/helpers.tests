@@ -27,6 +27,13 @@ pub fn enter(tab: BrowserTab, field: Str, text: Str) {
   tab.press("enter")
 }
 
+pub fn plan_with(setters: Int, gap: Int) -> BrowserTab {
+  tab = open_screen("Plan")
+  enter(tab, "Setters", "{setters}")
+  enter(tab, "Empty slots", "{gap}")
+  tab
+}
+
 pub fn planned_changes(tab: BrowserTab) -> List<Text> {
   tab.click("Plan")
   tab.texts(css(".fit .words"))

@@ -10,6 +10,7 @@ import ../state/planner
 import ./gap_chart { GapChart }
 import ./instruction { Instruction }
 import ./leftover_warning { LeftoverWarning }
+import ./routes { Routes }
 import ./tables { all_rows }
 
 pub view PlanScreen() {
@@ -35,6 +36,7 @@ pub view PlanScreen() {
     <p class="nothing">"There's nothing to change. Enter what each model needs under Setups."</p>
   } else {
     <GapChart work={planner.work} pacing={planner.pacing}/>
+    if planner.pacing.setters is not none { <Routes work={planner.work} pacing={planner.pacing}/> }
     <section class="panel"><Worksheet/></section>
   }
 }
@@ -43,6 +45,7 @@ data Row { station: Size, name: Text }
 Row is fields.Fields
 
 view Worksheet() {
+  live holds = forecast.holds(planner.work, planner.pacing)
   live rows = List.filled_by(planner.work.stations.size, at => Row {
     station: at,
     name: planner.work.stations[at].name,
@@ -61,7 +64,7 @@ view Worksheet() {
       match field {
         "fetch" => <Steps station={row.station} phase={:fetch}/>
         "fit" => <Steps station={row.station} phase={:fit}/>
-        "time" => <TimeNeeded station={row.station}/>
+        "time" => <TimeNeeded station={row.station} held={@holds[row.station]}/>
         else => <strong>"{row.station + 1}. {row.name}"</strong>
       }
     }
@@ -79,9 +82,8 @@ view Steps(station: Size, phase: Phase) {
   </ul>
 }
 
-view TimeNeeded(station: Size) {
+view TimeNeeded(station: Size, held: Int) {
   planned = planner.work.stations[station]
-  held = forecast.holds(planner.work, planner.pacing)[station]
 
   <div class="time">
     <strong>{wording.beats(forecast.beats_needed(planned, planner.pacing.beat_seconds))}</strong>

@@ -44,14 +44,14 @@ test "every field keeps what's typed in it, however the page is left" {
   expect count >= 2
   for at in 0..count {
     tab = open_fields(buttons)
-    tab.type(self_saving_fields(tab)[at], "{70 + at}")
+    tab.type(self_saving_fields(tab)[at], "{10 + at}")
     match leaving {
       :reload => tab.reload()
       :close => tab.close()
       :hide => tab.hide()  // A phone may then discard it, with no further event.
     }
 
-    expect witness.value(self_saving_fields(witness)[at]) == "{70 + at}"
+    expect witness.value(self_saving_fields(witness)[at]) == "{10 + at}"
   }
 }
 
