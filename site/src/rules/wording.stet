@@ -1,6 +1,7 @@
 // How steps, times and the state of the line are put into words.
 import ./changeover { Changeover }
 import ./plan { Change, Phase }
+import ./setters { Roster }
 import ./setups { Kind }
 
 pub data Instruction { title: Text, detail: Text }
@@ -33,8 +34,14 @@ pub fn prompt(run: Changeover) -> Instruction {
   }
 
   if run.next_hold() is some(hold) {
+    state = if run.roster.waiting.has(hold.station) {
+      "is waiting for a setter, with"
+    } else {
+      "has"
+    }
+
     return Instruction {
-      title: "{run.plan.stations[hold.station].name} has {hold.open.size.with_noun("step", "steps")} left",
+      title: "{run.plan.stations[hold.station].name} {state} {hold.open.size.with_noun("step", "steps")} left",
       detail: "{first_new} can't enter yet, so a beat now holds the line.",
     }
   }
@@ -64,5 +71,17 @@ pub fn duration(seconds: Int) -> Text {
 pub fn beats(count: Int) -> Text { count.with_noun("beat", "beats") }
 
 pub fn setter(index: Size) -> Text { "Setter {index + 1}" }
+
+// Names the setters who aren't at a station, or returns none if nobody is free.
+pub fn free_setters(roster: Roster) -> Text? {
+  var numbers = List<Text>()
+  for index, place in roster.places {
+    if place is none { numbers.push("{index + 1}") }
+  }
+
+  last = try numbers.pop()
+  if numbers.is_empty() { return "Setter {last} is free" }
+  "Setters {numbers.join(", ")} and {last} are free"
+}
 
 expect [0, 45, 60, 150, 3605].map(duration) == ["0 s", "45 s", "1 min", "2 min 30 s", "1 h 5 s"]

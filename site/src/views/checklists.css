@@ -9,6 +9,9 @@ header { display: flex; justify-content: space-between; align-items: center; gap
 .blocking { border-left: 5px solid var(--held); }
 .ready { border-left: 5px solid #2fb563; }
 
+/* Its height is fixed, so that the steps don't move from under a finger as setters come and go. */
+.staffing { display: flex; flex-wrap: wrap; align-items: center; gap: 0 0.75rem; min-height: 2.75rem; }
+
 .phases { display: grid; column-gap: 1.5rem; }
 .in-gap .phases { grid-template-columns: 2fr 3fr; }
 .phases > :only-child { grid-column: 1 / -1; }
@@ -28,7 +31,7 @@ label:has(:enabled):hover { background: var(--muted); cursor: pointer; }
 input { flex: none; width: 1.35rem; height: 1.35rem; margin: 0; }
 
 /* A step that gets the focus scrolls clear of the controls, which stay at the top of the window. */
-label, input { scroll-margin-top: 15rem; }
+label, input, article, .staffing :global(button) { scroll-margin-top: 15rem; }
 
 .done, .waiting { color: var(--muted-foreground); }
 .done :global(.title) { text-decoration: line-through; }

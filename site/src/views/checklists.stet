@@ -1,5 +1,6 @@
 // The steps to tick off, on a card for each station that the first new unit has yet to reach.
 import icons { Icon }
+import widgets/menus
 import ../rules/changeover { Changeover }
 import ../rules/plan { Phase, Step }
 import ../rules/wording
@@ -14,7 +15,12 @@ pub view Checklists(run: Changeover) {
 
   <div class="checklists">
     <section class="in-gap">
-      <h2>"In the gap: change now"</h2>
+      <header>
+        <h2>"In the gap: change now"</h2>
+        if wording.free_setters(run.roster) is some(words) {
+          <small class="free muted">{words}</small>
+        }
+      </header>
       if @in_gap.is_empty() { <p class="nothing">"No station is empty."</p> }
       for station in @in_gap { <Card run={run} station={station}/> }
     </section>
@@ -34,7 +40,8 @@ view Card(run: Changeover, station: Size) {
   planned = run.plan.stations.get(station) else return
   status = run.status(station)
 
-  <article class="panel {status.name}">
+  // The card takes the focus when a send removes its menu.
+  <article class="panel {status.name}" tabindex="-1">
     <header>
       <h3>{planned.name}</h3>
       match status {
@@ -46,11 +53,40 @@ view Card(run: Changeover, station: Size) {
         :ready | :running_new => <span class="badge success">"Ready"</span>
       }
     </header>
+    if run.roster.has_setters() and status != :running_old and not planned.changes.is_empty() {
+      <Staffing run={run} station={station}/>
+    }
     if planned.changes.is_empty() { <p class="muted">"Both models use the same setup here."</p> }
     <div class="phases">
       for phase in Phase.all { <Steps run={run} station={station} phase={phase}/> }
     </div>
   </article>
+}
+
+view Staffing(run: Changeover, station: Size) {
+  <div class="staffing">
+    if run.roster.setter_at(station) is some(setter) {
+      <span class="badge primary"><Icon name={icons.hard_hat}/>{wording.setter(setter)}</span>
+    } else if run.roster.waiting.has(station) {
+      <span class="badge warning"><Icon name={icons.hourglass}/>"Waiting for a setter"</span>
+      <SendMenu run={run} station={station}/>
+    } else {
+      <small class="muted">"No setter needed"</small>
+    }
+  </div>
+}
+
+view SendMenu(run: Changeover, station: Size) {
+  <menus.Menu class="small" aria-label="Send a setter to {run.plan.stations[station].name}">
+    view label() { "Send a setter" <Icon name={icons.chevron_down}/> }
+    for setter, place in run.roster.places key setter {
+      // Nobody is free while a station waits.
+      from = place else continue
+      <menus.MenuItem on.click={floor.record(:send(setter, station))}>
+        "{wording.setter(setter)}, from {run.plan.stations[from].name}"
+      </menus.MenuItem>
+    }
+  </menus.Menu>
 }
 
 view Steps(run: Changeover, station: Size, phase: Phase) {

@@ -35,8 +35,14 @@ li { margin: 0; }
 
 .gantry strong { padding-inline: 2px; font-size: 14px; line-height: 1.2; hyphens: auto; }
 .gantry small { margin-bottom: 4px; color: #a3b1c6; }
-.gantry svg { display: block; width: 96px; overflow: visible; }
+.gantry > svg { display: block; width: 96px; overflow: visible; }
 .gantry path, .gate { transition: fill 0.3s, opacity 0.3s; }
+
+.post { height: 22px; }
+.post span { display: flex; align-items: center; gap: 4px; padding-inline: 8px; border-radius: 11px; font-size: 12px; line-height: 20px; font-weight: 700; }
+.setter { border: 1px solid; background: #e6ebf2; color: #0f1829; }
+.waiting { border: 1px dashed; color: var(--lamp); }
+.free { margin-inline-start: auto; font-size: inherit; color: inherit; }
 
 .changing { --lamp: #ffc23d; }
 .blocking { --lamp: #ff7a70; }

@@ -1,6 +1,8 @@
 // The line as seen from the side, with a lamp over each station and the units on the belt.
+import icons { Icon }
 import ../rules/belt { Belt, Slot }
 import ../rules/changeover { Changeover }
+import ../rules/wording
 import ./washer { Washer, last_stage }
 
 const least_station_width = 104
@@ -34,6 +36,7 @@ pub view Conveyor(run: Changeover) {
       <span class="key-old">{run.plan.outgoing}</span>
       <span class="key-gap">"Gap of {run.belt.gap}"</span>
       <span class="key-new">{run.plan.incoming}</span>
+      if wording.free_setters(run.roster) is some(words) { <small class="free">{words}</small> }
     </figcaption>
   </figure>
 }
@@ -55,6 +58,7 @@ view Gantry(run: Changeover, station: Size) {
   <li class="gantry {run.status(station).name}">
     <strong>{planned.name}</strong>
     <small>{caption(run, station)}</small>
+    if run.roster.has_setters() { <Post run={run} station={station}/> }
     <svg viewBox="0 0 96 150" aria-hidden="true">
       <path class="light" d="M40 44h16l28 106H12z"/>
       <path class="steel" d="M5 150V30a6 6 0 0 1 6-6h74a6 6 0 0 1 6 6v120M48 24v12"/>
@@ -63,6 +67,16 @@ view Gantry(run: Changeover, station: Size) {
       <g class="gate"><path d="M5 70v80"/><path class="stripes" d="M5 70v80"/></g>
     </svg>
   </li>
+}
+
+view Post(run: Changeover, station: Size) {
+  <div class="post">
+    if run.roster.setter_at(station) is some(setter) {
+      <span class="setter"><Icon name={icons.hard_hat}/>{wording.setter(setter)}</span>
+    } else if run.roster.waiting.has(station) {
+      <span class="waiting"><Icon name={icons.hourglass}/>"Waiting"</span>
+    }
+  </div>
 }
 
 table tag(slot: Slot) -> Str {

@@ -34,6 +34,18 @@ pub fn plan_with(setters: Int, gap: Int) -> BrowserTab {
   tab
 }
 
+pub fn start_with(setters: Int, gap: Int, beats: Int = 0) -> BrowserTab {
+  tab = plan_with(setters, gap)
+  for button in ["Line", "Start changeover"] { tab.click(button) }
+  for _ in 0..beats { tab.press("n") }
+  tab
+}
+
+pub fn send_first_setter(tab: BrowserTab, from: Str, to: Str) {
+  tab.click("Send a setter to {to}")
+  tab.click("Setter 1, from {from}")
+}
+
 pub fn planned_changes(tab: BrowserTab) -> List<Text> {
   tab.click("Plan")
   tab.texts(css(".fit .words"))

@@ -1,0 +1,108 @@
+// Setters on Line.
+import test_tabs { BrowserTab, css, open_tab, wait }
+import ./helpers { enter, plan_with, ready_cabinet, send_first_setter, start_with, tally }
+
+with test_tabs
+
+// Returns each station that has a setter or is waiting, on which the cards and the belt agree.
+fn places(tab: BrowserTab) -> Text {
+  on_belt = tab.texts(css(".gantry:has(.post span) :is(strong, .post span)")).join(" ")
+  on_cards = tab.texts(css("article:has(.staffing .badge) :is(h3, .staffing .badge)")).join(" ")
+  expect on_cards.replace(" for a setter", "") == on_belt
+  on_belt
+}
+
+fn lock_reason(tab: BrowserTab, step: Str) -> Text? {
+  expect tab.is_disabled(step)
+  tab.attribute(css("label:has([aria-label='{step}'])"), "data-tip")
+}
+
+test "a setter goes on to the earliest waiting station, and Undo brings them back" {
+  tab = start_with(1, 5, beats: 3)
+  expect places(tab) == "Cabinet Setter 1 Suspension Waiting Drum Waiting"
+  expect lock_reason(tab, "Swap Dampers at Suspension") == "Fetch it first."
+  tab.click("Fetch Dampers at Suspension")
+  expect lock_reason(tab, "Swap Dampers at Suspension") == "This station is waiting for a setter."
+  ready_cabinet(tab)
+  expect places(tab) == "Suspension Setter 1 Drum Waiting"
+  tab.click("Undo")
+  expect places(tab) == "Cabinet Setter 1 Suspension Waiting Drum Waiting"
+  tab.reload()
+  expect places(tab) == "Cabinet Setter 1 Suspension Waiting Drum Waiting"
+  tab.click("Plan")
+  enter(tab, "Setters", "3")
+  expect tab.has_text(css(".alert"), "keeps the plan it started with")
+  tab.click("Line")
+  expect places(tab) == "Cabinet Setter 1 Suspension Waiting Drum Waiting"
+}
+
+test "the station that a setter is sent from keeps its ticks and waits, and the prompt says so" {
+  tab = start_with(1, 2, beats: 2)
+  for verb in ["Fetch", "Swap"] { tab.click("{verb} Base pallet nest at Cabinet") }
+  expect tab.texts(css(".prompt strong")) == ["Cabinet has 2 steps left"]
+  send_first_setter(tab, "Cabinet", "Suspension")
+  expect places(open_tab("/")) == "Cabinet Waiting Suspension Setter 1"
+  expect tally(tab)[2] == "2 of 27"
+  expect tab.texts(css(".prompt strong")) == ["Cabinet is waiting for a setter, with 2 steps left"]
+  expect not tab.is_disabled("Swap Base pallet nest at Cabinet")
+  tab.click("Hold a beat")
+  for verb in ["Fetch", "Swap"] { tab.click("{verb} Dampers at Suspension") }
+  expect places(tab) == "Cabinet Setter 1"
+}
+
+test "an untick takes nobody off their work, and Undo takes back just a send" {
+  tab = start_with(1, 5, beats: 2)
+  ready_cabinet(tab)
+  tab.click("Swap Side panels at Cabinet")
+  expect places(tab) == "Cabinet Waiting Suspension Setter 1"
+  expect lock_reason(tab, "Swap Side panels at Cabinet") == "This station is waiting for a setter."
+  send_first_setter(tab, "Suspension", "Cabinet")
+  expect places(tab) == "Cabinet Setter 1 Suspension Waiting"
+  tab.click("Undo")
+  expect places(tab) == "Cabinet Waiting Suspension Setter 1"
+  expect not tab.is_checked("Swap Side panels at Cabinet")
+}
+
+test "an untick takes a free setter straight back" {
+  tab = start_with(2, 5, beats: 2)
+  ready_cabinet(tab)
+  expect tab.texts(css(".free")) == ["Setter 1 is free", "Setter 1 is free"]
+  tab.click("Swap Side panels at Cabinet")
+  expect places(tab) == "Cabinet Setter 1 Suspension Setter 2" and tab.count(css(".free")) == 0
+}
+
+test "every setter is free until the first beat" {
+  tab = start_with(3, 2)
+  expect places(tab) == "" and tab.texts(css(".free"))[0] == "Setters 1, 2 and 3 are free"
+}
+
+test "a send takes over a rehearsal, and Play still completes it" {
+  tab = plan_with(1, 5)
+  for button in ["Line", "Watch a rehearsal"] { tab.click(button) }
+  for _ in 0..3 { tab.click("Next beat") }
+  tab.click("Play")
+  send_first_setter(tab, "Cabinet", "Drum")
+  wait(1m)
+  expect places(tab) == "Cabinet Waiting Suspension Waiting Drum Setter 1"
+  tab.click("Play")
+  wait(1m)
+  expect tab.is_visible("Changeover complete") and tab.stored(:unsent, "logbook") is none
+}
+
+test "a send isn't recorded by a tab that has missed another's save" {
+  tab = start_with(1, 5, beats: 3)
+  unseen = tab.stored(:unsent, "logbook")
+  tab.click("Undo")
+  tab.store(:unsent, "logbook", unseen, is_heard: false)
+  send_first_setter(tab, "Cabinet", "Suspension")
+  expect places(tab) == "Cabinet Setter 1 Suspension Waiting Drum Waiting"
+}
+
+test "the keyboard can send a setter, and keeps its place" {
+  tab = start_with(2, 5, beats: 3)
+  tab.press_in("Send a setter to Drum", "enter")
+  for key in ["n", "down", "enter"] { tab.press(key) }
+  expect places(tab) == "Cabinet Setter 1 Suspension Waiting Drum Setter 2"
+  tab.press("tab")
+  expect tab.is_focused("Fetch Tub cradle at Drum")
+}
