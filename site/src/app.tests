@@ -1,5 +1,5 @@
 import test_tabs { css, open_tab, wait }
-import ./views/helpers { import_csv, start, tally }
+import ./views/helpers { enter, import_csv, start, tally }
 
 with test_tabs
 
@@ -65,6 +65,23 @@ test "nothing that the supervisor does replaces setups that can't be read" {
     tab.click(button)
     expect tab.stored(:unsent, "draft") == damaged
   }
+}
+
+const logbook_before_setters: Str = embed "logbook_before_setters.json"
+
+test "a changeover that was left open before there were setters goes on with none" {
+  tab = open_tab("/")
+  tab.store(:unsent, "logbook", logbook_before_setters)
+  tab.reload()
+  tab.click("Plan")
+  enter(tab, "Setters", "1")
+  for button in ["Line", "Set Force at Door", "Hold a beat"] { tab.click(button) }
+  expect tally(tab) == ["3", "1", "1 of 2"] and tab.count(css(".staffing, .post, .free")) == 0
+  for button in ["Report", "Download"] { tab.click(button) }
+  expect tab.count(css(".waits, .key-waiting")) == 0
+  rows = tab.downloads()[0].text().lines()
+  expect rows[0].ends_with("Station,Beats held,Beats forecast,Steps still open")
+  expect rows[1..] == ["Drum,1,0,Set Torque (1 beat)", "Door,0,0,"]
 }
 
 test "random use never breaks the page" {

@@ -15,12 +15,14 @@ pub data Delay { step: Step, change: Change, beats: Int }
 // How a station spent the changeover. It goes through these in order, and each is a count of beats.
 pub data Spans { running_old: Int, empty: Int, holding: Int, running_new: Int }
 
+// `waits` has the beats that left it waiting for a setter, counting from 0.
 pub data StationReport {
   key station: Size,
   name: Text,
   spans: Spans,
   expected: Int,
   delays: List<Delay>,
+  waits: List<Size>,
 }
 
 pub data Report {
@@ -28,6 +30,7 @@ pub data Report {
   held: Int,
   empty_slots: Int,
   is_finished: Bool,
+  has_setters: Bool,
   stations: List<StationReport>,
 }
 
@@ -134,6 +137,26 @@ fn delays_at(run: Changeover, station: Size) -> List<Delay> {
   delays.sorted_by(delay => -delay.beats)
 }
 
+// Just the beats that left the station waiting are listed, once each and in order.
+spec fn are_waits_at(waits: [Size], progress: Progress, station: Int) -> Bool {
+  (every at in 1..waits.size { waits[at - 1] < waits[at] }) and every beat: Size {
+    waits.has(beat) == (beat < progress.calls.size and progress.calls[beat].waiting.has(station))
+  }
+}
+
+fn waits_at(run: Changeover, station: Size) -> List<Size> {
+  claim every progress: Progress {
+    if progress.describes(run) { are_waits_at(result, progress, station) }
+  }
+
+  var waits = List<Size>()
+  for at, beat in run.beats {
+    if beat.waiting.has(station) { waits.push(at) }
+  }
+
+  waits
+}
+
 // Each beat counts once for a station, by what was in it afterward or by its holding the line.
 spec fn are_spans_at(spans: Spans, progress: Progress, station: Int) -> Bool {
   (calls, gap) = (progress.calls, progress.gap)
@@ -163,6 +186,7 @@ pub fn Report.new(log: Journal) -> Report {
       and station.name == log.plan.stations[at].name
       and are_spans_at(station.spans, progress, at)
       and are_delays_at(station.delays, progress, at)
+      and are_waits_at(station.waits, progress, at)
   }
 
   run = log.replay()
@@ -173,6 +197,7 @@ pub fn Report.new(log: Journal) -> Report {
     spans: spans_at(run, station),
     expected: expected[station],
     delays: delays_at(run, station),
+    waits: waits_at(run, station),
   })
 
   proof holds_add_up(stations, progress.calls)
@@ -181,6 +206,7 @@ pub fn Report.new(log: Journal) -> Report {
     held: run.beats_held(),
     empty_slots: min(run.belt.moves, run.belt.gap),
     is_finished: run.is_finished(),
+    has_setters: run.roster.has_setters(),
     stations,
   }
 }
@@ -195,6 +221,11 @@ pub fn Report.culprits(self) -> List<StationReport> {
   @stations
     .filter(station => station.spans.holding > 0)
     .sorted_by(station => -station.spans.holding)
+}
+
+// Returns the stations that waited for a setter, in the line's order.
+pub fn Report.kept_waiting(self) -> List<StationReport> {
+  @stations.filter(station => not station.waits.is_empty())
 }
 
 pub fn Report.headline(self) -> Text {
@@ -214,6 +245,11 @@ pub fn Report.to_csv(self) -> Text {
   for station in @stations {
     delays = station.delays.map(delay => delay.text()).join("; ")
     rows.push([station.name, "{station.spans.holding}", "{station.expected}", delays])
+  }
+
+  if @has_setters {
+    rows[0].push("Beats waiting")
+    for at, station in @stations { rows[at + 1].push("{station.waits.size}") }
   }
 
   spreadsheet.to_csv(rows)

@@ -69,6 +69,7 @@ view ReportOn(log: Journal, caption: Str, children: view()) {
   <Totals figures={@figures} beat_seconds={log.pacing.beat_seconds}/>
   if @figures.beats > 0 { <Timeline figures={@figures}/> }
   if @figures.held > 0 { <Culprits figures={@figures}/> }
+  if @figures.has_setters { <Waits figures={@figures}/> }
 }
 
 view Totals(figures: Report, beat_seconds: Int) {
@@ -146,4 +147,27 @@ view Delays(station: StationReport) {
       </li>
     }
   </ul>
+}
+
+data WaitRow { station: Size, name: Text, beats: Int }
+WaitRow is fields.Fields
+
+view Waits(figures: Report) {
+  live rows = figures.kept_waiting()
+    .map(it => WaitRow { station: it.station, name: it.name, beats: it.waits.size })
+
+  live columns = [
+    data_table.column("name", "Station", sortable: false, cell_class: "wrap"),
+    data_table.column("beats", "Beats waiting", sortable: false, width: 150),
+  ]
+  live table = data_table.table(@rows, row => "{row.station}", @columns, all_rows)
+
+  <section class="panel waits">
+    <h2>"Stations that waited for a setter"</h2>
+    if @rows.is_empty() {
+      <p class="muted">"No beat left a station waiting."</p>
+    } else {
+      <data_table.Table table={@table} label="Stations that waited for a setter"/>
+    }
+  </section>
 }

@@ -1,5 +1,7 @@
-import test_tabs { BrowserTab, css }
-import ./helpers { enter, open_screen, ready_cabinet, start }
+import test_tabs { BrowserTab, css, wait }
+import ./helpers {
+  enter, open_screen, plan_with, ready_cabinet, send_first_setter, start, start_with,
+}
 
 with test_tabs
 
@@ -83,4 +85,69 @@ test "a report's times go by the beat that its changeover started with" {
   tab.click("Report")
   expect tab.texts(css("dd.muted"))[..2]
     == ["5 min", "1 min 40 s, against a forecast of 3 min 20 s"]
+}
+
+fn waits(tab: BrowserTab) -> Text { tab.texts(css(".waits td")).join(" ") }
+
+fn rehearse_with(setters: Int, gap: Int) -> BrowserTab {
+  tab = plan_with(setters, gap)
+  for button in ["Line", "Watch a rehearsal"] { tab.click(button) }
+  wait(1m)
+  tab.click("See the report")
+  tab
+}
+
+test "one setter's rehearsal holds as forecast, and its waits are in the line's order" {
+  tab = rehearse_with(1, 5)
+  expect tab.texts(css(".figure")) == ["18 beats", "4 beats", "9 units"]
+  expect tab.texts(css("tbody strong")) == ["Door", "2", "Final test", "2"]
+  expect tab.texts(css(".expected")) == ["2", "2"]
+  expect waits(tab) == "Suspension 1 Drum 1 Motor 4 Door 3 Controls 6 Final test 6"
+}
+
+test "waits are listed even if nothing was held" {
+  tab = rehearse_with(2, 5)
+  expect tab.texts(css("h1")) == ["No station held up the line"]
+  expect waits(tab) == "Controls 1 Final test 1"
+}
+
+test "with setters, the report says so if nothing waited, and the download still has the column" {
+  tab = start_with(3, 2, beats: 2)
+  for button in ["Report", "Download"] { tab.click(button) }
+  expect tab.is_visible("No beat left a station waiting.")
+  expect tab.downloads()[0].text().lines()[1] == "Cabinet,0,0,,0"
+}
+
+test "a station that was kept waiting is still charged with its hold" {
+  tab = start_with(1, 2, beats: 2)
+  for verb in ["Fetch", "Swap"] { tab.click("{verb} Base pallet nest at Cabinet") }
+  send_first_setter(tab, "Cabinet", "Suspension")
+  tab.click("Hold a beat")
+  for verb in ["Fetch", "Swap"] { tab.click("{verb} Dampers at Suspension") }
+  for button in ["Report", "Download"] { tab.click(button) }
+  expect tab.texts(css("tbody strong")) == ["Cabinet", "1"]
+  expect waits(tab) == "Cabinet 1 Suspension 1"
+  rows = tab.downloads()[0].text().lines()
+  expect rows[0].ends_with("Station,Beats held,Beats forecast,Steps still open,Beats waiting")
+  expect rows[1] == `"Cabinet","1","0","Fetch Side panels (1 beat); Swap Side panels (1 beat)","1"`
+  expect rows[2] == "Suspension,0,0,,1"
+  expect rows.size == 9 and rows[3..].all(row => row.ends_with(",,0"))
+}
+
+test "the timeline marks just the beats that left a station waiting" {
+  set_time_limit(120s)
+  tab = start_with(1, 2, beats: 3)
+  send_first_setter(tab, "Cabinet", "Suspension")
+  tab.press("n")
+  send_first_setter(tab, "Suspension", "Cabinet")
+  tab.press("n")
+  tab.click("Report")
+  lane = tab.bounding_boxes(css(".lane"))[0]
+  beat = lane.width / 5.0
+  marks = tab.bounding_boxes(css(".lane .key-waiting"))
+  expect marks.map(box => (((box.x - lane.x) / beat).round(), (box.width / beat).round()))
+    == [(3.0, 1.0), (1.0, 2.0), (4.0, 1.0)]
+  expect marks.map(box => box.overlaps(lane)) == [true, false, false]
+  expect tab.attribute(css(".lane:first-of-type"), "aria-label")
+    == "Empty for 2 beats. Holding up the line for 3 beats. Waiting for a setter for 1 beat."
 }
