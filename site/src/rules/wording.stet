@@ -35,13 +35,13 @@ pub fn prompt(run: Changeover) -> Instruction {
 
   if run.next_hold() is some(hold) {
     state = if run.roster.waiting.has(hold.station) {
-      "is waiting for a setter, with"
+      "is waiting for a setter"
     } else {
-      "has"
+      "has {hold.open.size.with_noun("step", "steps")} left"
     }
 
     return Instruction {
-      title: "{run.plan.stations[hold.station].name} {state} {hold.open.size.with_noun("step", "steps")} left",
+      title: "{run.plan.stations[hold.station].name} {state}",
       detail: "{first_new} can't enter yet, so a beat now holds the line.",
     }
   }
@@ -72,14 +72,13 @@ pub fn beats(count: Int) -> Text { count.with_noun("beat", "beats") }
 
 pub fn setter(index: Size) -> Text { "Setter {index + 1}" }
 
-// Names the setters who aren't at a station, or returns none if nobody is free.
-pub fn free_setters(roster: Roster) -> Text? {
+pub fn free_setters(roster: Roster) -> Text {
   var numbers = List<Text>()
   for index, place in roster.places {
     if place is none { numbers.push("{index + 1}") }
   }
 
-  last = try numbers.pop()
+  last = numbers.pop() else return "No setter is free"
   if numbers.is_empty() { return "Setter {last} is free" }
   "Setters {numbers.join(", ")} and {last} are free"
 }

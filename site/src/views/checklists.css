@@ -10,7 +10,7 @@ header { display: flex; justify-content: space-between; align-items: center; gap
 .ready { border-left: 5px solid #2fb563; }
 
 /* Its height is fixed, so that the steps don't move from under a finger as setters come and go. */
-.staffing { display: flex; flex-wrap: wrap; align-items: center; gap: 0 0.75rem; min-height: 2.75rem; }
+.staffing { display: flex; flex-wrap: wrap; align-items: center; gap: 0 0.75rem; min-height: 2.25rem; }
 
 .phases { display: grid; column-gap: 1.5rem; }
 .in-gap .phases { grid-template-columns: 2fr 3fr; }

@@ -17,8 +17,8 @@ pub view Checklists(run: Changeover) {
     <section class="in-gap">
       <header>
         <h2>"In the gap: change now"</h2>
-        if wording.free_setters(run.roster) is some(words) {
-          <small class="free muted">{words}</small>
+        if run.roster.has_setters() {
+          <small class="free muted">{wording.free_setters(run.roster)}</small>
         }
       </header>
       if @in_gap.is_empty() { <p class="nothing">"No station is empty."</p> }
@@ -68,7 +68,7 @@ view Staffing(run: Changeover, station: Size) {
     if run.roster.setter_at(station) is some(setter) {
       <span class="badge primary"><Icon name={icons.hard_hat}/>{wording.setter(setter)}</span>
     } else if run.roster.waiting.has(station) {
-      <span class="badge warning"><Icon name={icons.hourglass}/>"Waiting for a setter"</span>
+      <span class="badge warning"><Icon name={icons.hourglass}/>"Waiting"</span>
       <SendMenu run={run} station={station}/>
     } else {
       <small class="muted">"No setter needed"</small>
@@ -113,7 +113,7 @@ view StepBox(run: Changeover, step: Step) {
   // Tab passes over a disabled box, so a locked step's label takes the focus, and gives the reason.
   <label
     class.done={run.done.has(step)}
-    class.waiting={lock == :not_fetched}
+    class.waiting={lock == :not_fetched or lock == :no_setter}
     data-tip={lock?.reason}
     tabindex={lock.map(_ => 0)}
   >

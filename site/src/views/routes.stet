@@ -14,7 +14,7 @@ pub view Routes(work: Plan, pacing: Pacing) {
   live routes = forecast.routes(work, pacing)
   live rows = List.filled_by(@routes.size, setter => Row { setter })
   live columns = [
-    data_table.column("name", "Setter", width: 145, has_data: false),
+    data_table.column("name", "Setter", width: 96, has_data: false),
     data_table.column("route", "Stations, in order", cell_class: "wrap", has_data: false),
   ]
   live table = data_table.table(@rows, row => "{row.setter}", @columns, all_rows)
@@ -24,7 +24,7 @@ pub view Routes(work: Plan, pacing: Pacing) {
       <h2>"Who goes where"</h2>
       <p>"Times are from the first beat."</p>
     </hgroup>
-    <data_table.Table table={@table} label="Each setter's route" class="worksheet">
+    <data_table.Table table={@table} label="Each setter's route" class="worksheet" cards={false}>
       view cell(row, field) {
         match field {
           "route" => <Route work={work} jobs={@routes[row.setter]}/>

@@ -8,7 +8,7 @@ with test_tabs
 fn places(tab: BrowserTab) -> Text {
   on_belt = tab.texts(css(".gantry:has(.post span) :is(strong, .post span)")).join(" ")
   on_cards = tab.texts(css("article:has(.staffing .badge) :is(h3, .staffing .badge)")).join(" ")
-  expect on_cards.replace(" for a setter", "") == on_belt
+  expect on_cards == on_belt
   on_belt
 }
 
@@ -43,7 +43,7 @@ test "the station that a setter is sent from keeps its ticks and waits, and the 
   send_first_setter(tab, "Cabinet", "Suspension")
   expect places(open_tab("/")) == "Cabinet Waiting Suspension Setter 1"
   expect tally(tab)[2] == "2 of 27"
-  expect tab.texts(css(".prompt strong")) == ["Cabinet is waiting for a setter, with 2 steps left"]
+  expect tab.texts(css(".prompt strong")) == ["Cabinet is waiting for a setter"]
   expect not tab.is_disabled("Swap Base pallet nest at Cabinet")
   tab.click("Hold a beat")
   for verb in ["Fetch", "Swap"] { tab.click("{verb} Dampers at Suspension") }
@@ -68,7 +68,8 @@ test "an untick takes a free setter straight back" {
   ready_cabinet(tab)
   expect tab.texts(css(".free")) == ["Setter 1 is free", "Setter 1 is free"]
   tab.click("Swap Side panels at Cabinet")
-  expect places(tab) == "Cabinet Setter 1 Suspension Setter 2" and tab.count(css(".free")) == 0
+  expect places(tab) == "Cabinet Setter 1 Suspension Setter 2"
+  expect tab.texts(css(".free"))[0] == "No setter is free"
 }
 
 test "every setter is free until the first beat" {
@@ -105,4 +106,17 @@ test "the keyboard can send a setter, and keeps its place" {
   expect places(tab) == "Cabinet Setter 1 Suspension Waiting Drum Setter 2"
   tab.press("tab")
   expect tab.is_focused("Fetch Tub cradle at Drum")
+}
+
+test "on a phone, every screen fits, and the beat's button stays put when a station has to wait" {
+  set_time_limit(120s)
+  tab = start_with(1, 2, beats: 3)
+  tab.resize(360, 1600)
+  top = tab.bounding_box("Hold a beat").y
+  send_first_setter(tab, "Cabinet", "Suspension")
+  expect tab.bounding_box("Hold a beat").y == top
+  for screen in ["Line", "Report", "Plan"] {
+    tab.click(screen)
+    expect not tab.overflows_horizontally(css("html, td"))
+  }
 }
