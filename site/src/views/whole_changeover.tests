@@ -32,18 +32,44 @@ const fetch_then_fit: List<(Job, Job)> = [(:fetch_cradle, :swap_cradle), (:fetch
 fn Job.label(self) -> Text { "{@title} at {stations[@station]}" }
 
 // `belt` has what's in each station and then what has just left the line. `queue` is yet to enter.
-// `holds` has the jobs that each held beat waited for.
+// `holds` has the jobs that each held beat waited for. `setters` has each one's station, and
+// `waits` has a station once for each beat that left it waiting.
 data Line {
   queue: List<Text>,
   belt: List<Text> = ["Last old", "Old", "Old", "Old"],
   done: Set<Job> = Set(),
   beats: Int = 0,
   holds: List<List<Job>> = [],
+  setters: List<Int?>,
+  waits: List<Int> = [],
 }
 
 fn Line.is_complete(self) -> Bool { @belt.last() == "First new" }
 
+fn Line.needs_setter(self, station: Int) -> Bool {
+  not @setters.is_empty()
+    and @belt[station] == "Gap"
+    and Job.all.any(job => job.station == station and not job.is_early and not @done.has(job))
+}
+
+fn Line.waiting(self) -> List<Int> {
+  List
+    .filled_by(stations.size, at => Int(at))
+    .filter(at => @needs_setter(at) and not @setters.has(at))
+}
+
+fn Line.move_setters(edit self) {
+  for setter in 0..@setters.size {
+    if @setters[setter] is some(at) and not @needs_setter(at) { @setters[setter] = none }
+  }
+
+  for setter in 0..@setters.size {
+    if @setters[setter] is none { @setters[setter] = @waiting().first() }
+  }
+}
+
 fn Line.can_toggle(self, job: Job) -> Bool {
+  if not job.is_early and not @done.has(job) and @waiting().has(job.station) { return false }
   for (fetch, fit) in fetch_then_fit {
     if (job == fetch and @done.has(fit)) or (job == fit and not @done.has(fetch)) { return false }
   }
@@ -54,15 +80,22 @@ fn Line.can_toggle(self, job: Job) -> Bool {
 
 fn Line.toggle(edit self, job: Job) {
   if not @done.add(job) { _ = @done.swap_remove(job) }
+  @move_setters()
 }
 
 fn Line.beat(edit self) {
   @beats += 1
   moved: List<Text> = [@queue[0]] + @belt[..stations.size]
   open = Job.all.filter(job => moved[job.station] == "First new" and not @done.has(job))
-  if not open.is_empty() { return @holds.push(open) }
-  @belt = moved
-  @queue = @queue[1..] + ["New"]
+  if open.is_empty() {
+    @belt = moved
+    @queue = @queue[1..] + ["New"]
+  } else {
+    @holds.push(open)
+  }
+
+  @move_setters()
+  @waits += @waiting()
 }
 
 fn expect_line(tab: BrowserTab, line: Line) {
@@ -74,6 +107,12 @@ fn expect_line(tab: BrowserTab, line: Line) {
     expect (is_shown and not tab.is_disabled(job.label())) == line.can_toggle(job)
     if is_shown { expect tab.is_checked(job.label()) == line.done.has(job) }
   }
+
+  if line.setters.is_empty() { return }
+  expect tab.texts(css(".post")) == List.filled_by(stations.size, at => {
+    if line.setters.find(at) is some(setter) { return "Setter {setter + 1}" }
+    if line.waiting().has(at) { "Waiting" } else { "" }
+  })
 }
 
 fn expect_report(tab: BrowserTab, line: Line, gap: Int) {
@@ -91,6 +130,14 @@ fn expect_report(tab: BrowserTab, line: Line, gap: Int) {
     }
   }
 
+  var kept_waiting = List<Text>()
+  for at, name in stations {
+    if line.waits.has(at) {
+      kept_waiting += [name, "{line.waits.count(other => other == at)}"]
+    }
+  }
+
+  expect tab.texts(css(".waits td")) == kept_waiting
   expect tab.texts(css("tbody strong")) == ranking
   expect tab.texts(css(".delays li")).sorted() == waits.sorted()
   expect tab.texts(css(".figure")) == [
@@ -101,18 +148,31 @@ fn expect_report(tab: BrowserTab, line: Line, gap: Int) {
 }
 
 test "a whole changeover agrees with a plain model, across two tabs, reloads and Undo" {
-  set_time_limit(120s)
-  gap = each(1, 2, 3, 5)
+  set_time_limit(480s)
+  (gap, setters) = each((1, 0), (2, 0), (3, 0), (5, 0), (3, 1), (4, 1), (3, 2))
   var choices = random.new(gap)
   first = open_screen("Setups")
   import_csv(first, setups_csv)
   first.click("Plan")
   enter(first, "Empty slots", "{gap}")
+  if setters > 0 { enter(first, "Setters", "{setters}") }
   for button in ["Line", "Start changeover"] { first.click(button) }
   tabs = [first, open_tab("/")]
 
-  var line = Line { queue: List.filled(gap, "Gap") + ["First new"] }
-  var earlier = List<Line>()
+  var line = Line {
+    queue: List.filled(gap, "Gap") + ["First new"],
+    setters: List.filled(setters, none),
+  }
+
+  var earlier = List<Line>(), sends = 0
+
+  // Setters begin with every station empty, so that two need one at once.
+  while setters > 0 and line.beats < stations.size {
+    earlier.push(line)
+    line.beat()
+    first.press("n")
+  }
+
   while not line.is_complete() {
     tab = tabs[choices.below(2)]
     job = Job.all[choices.below(Job.all.size)]
@@ -127,6 +187,15 @@ test "a whole changeover agrees with a plain model, across two tabs, reloads and
         line.beat()
         tab.click(css("#next-beat"))
       }
+      8..=9 if not line.waiting().is_empty() => {
+        earlier.push(line)
+        (setter, station) = (choices.below(setters), line.waiting()[0])
+        from = line.setters[setter] else panic("a station waits while a setter is free")
+        line.setters[setter] = station
+        tab.click("Send a setter to {stations[station]}")
+        tab.click("Setter {setter + 1}, from {stations[from]}")
+        sends += 1
+      }
       else => {
         // Most ticks stay, so that the changeover gets to its end.
         if not line.can_toggle(job) or (line.done.has(job) and choices.below(4) > 0) { continue }
@@ -139,6 +208,7 @@ test "a whole changeover agrees with a plain model, across two tabs, reloads and
     for watching in tabs { expect_line(watching, line) }
   }
 
+  expect (sends > 0) == (setters == 1)
   first.click("See the report")
   expect_report(first, line, gap)
 }
