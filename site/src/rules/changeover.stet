@@ -135,6 +135,7 @@ pub fn Changeover.mark(edit self, step: Step, is_done: Bool) -> Bool {
   claim if result { @done.has(step) == is_done } else { identical(self, old self) }
   claim every other: Step { other == step or @done.has(other) == old @done.has(other) }
   claim @belt == old @belt and @beats == old @beats and @plan == old @plan
+  claim @roster.follows_unsent(old @roster)
 
   if @lock(step) is not none { return false }
   if is_done { _ = @done.add(step) } else { _ = @done.swap_remove(step) }
@@ -190,6 +191,49 @@ pub fn Changeover.next_hold(self) -> Hold? {
   if open.is_empty() { none } else { Hold { station, open } }
 }
 
+// However the setters have been sent, there's always a step to tick while the line is held. The
+// steps run out, so the changeover can always be completed.
+pub proof fn never_jams(run: Changeover) {
+  claim if run.next_hold() is not none {
+    any step: Step { not run.done.has(step) and run.lock(step) is none }
+  }
+
+  // If the station that's in the way is waiting, the first setter is at another that has work.
+  if run.next_hold() is some(hold) {
+    prove run.is_in_the_way(hold.open[0])
+    can_be_advanced(run, fitting(hold.open[0]))
+    if run.roster.waiting.has(hold.station) {
+      prove run.roster.places[0] is not none
+      if run.roster.places[0] is some(station) {
+        prove run.roster.covers(station) and not run.roster.waiting.has(station)
+        prove run.needs_setter(station)
+        prove every step: Step {
+          if step.station == station
+              and step.phase == :fit
+              and run.plan.calls_for(step)
+              and not run.done.has(step) {
+            any next: Step { not run.done.has(next) and run.lock(next) is none }
+          }
+        } by {
+          can_be_advanced(run, step)
+        }
+      }
+    }
+  }
+}
+
+proof fn can_be_advanced(run: Changeover, step: Step) {
+  require step.phase == :fit and run.plan.calls_for(step) and not run.done.has(step)
+  require run.belt.first_new_place() < step.station < run.belt.last_old_place()
+  claim if not run.roster.waiting.has(step.station) {
+    any next: Step { not run.done.has(next) and run.lock(next) is none }
+  }
+
+  prove run.roster.waiting.has(step.station)
+    or run.lock(step) is none
+    or (not run.done.has(fetching(step)) and run.lock(fetching(step)) is none)
+}
+
 // It's over once the first new unit has rolled off the end of the line.
 pub fn Changeover.is_finished(self) -> Bool {
   claim result == (@belt.first_new_place() >= @plan.stations.size)
@@ -214,6 +258,7 @@ pub fn Changeover.advance(edit self) -> Bool {
   }
 
   claim @belt.gap == old @belt.gap and @done == old @done and @plan == old @plan
+  claim @roster.follows_unsent(old @roster)
 
   if @is_finished() { return false }
   hold = @next_hold()

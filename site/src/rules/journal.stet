@@ -33,6 +33,12 @@ pub fn apply(edit run: Changeover, entry: Entry) -> Bool {
     if was.describes(old run) {
       result == was.allows(entry) and (if result { was.after(entry) } else { was }).describes(run)
     }
+  } by {
+    rulebook.setters_agree(was, entry, old run, run)
+    prove result == was.allows(entry) by { cases entry }
+    prove if result { was.after(entry).moves == run.belt.moves } by { cases entry }
+    prove if result { was.after(entry).places == run.roster.places } by { cases entry }
+    cases entry
   }
 
   match entry {

@@ -151,6 +151,10 @@ fn waits_at(run: Changeover, station: Size) -> List<Size> {
 
   var waits = List<Size>()
   for at, beat in run.beats {
+    invariant every other: Size {
+      waits.has(other) == (other < at and run.beats[other].waiting.has(station))
+    }
+
     if beat.waiting.has(station) { waits.push(at) }
   }
 

@@ -4,6 +4,9 @@ import ./belt { Gap }
 import ./changeover { Beat, Changeover }
 import ./journal { Entry, Pacing }
 import ./plan { Plan, Step }
+import ./setters { Roster }
+
+part proofs/rulebook
 
 // A beat that was called. `moves` is how far the belt had then gone, `done` what was ticked, and
 // `waiting` the stations that it left waiting.
@@ -59,30 +62,28 @@ spec fn Progress.waiting(self) -> List<Int> {
   range_list(0, @plan.stations.size).filter(station => @is_waiting(station))
 }
 
-// A setter whose station is finished is free, and the lowest-numbered free setter goes to the
-// earliest waiting station. One entry frees one setter or opens one station, so nobody else can go.
-spec fn Progress.dispatched(self) -> Progress {
-  kept = @places.map(place => if place is some(station) and @needs_setter(station) {
-    place
-  } else {
-    none
-  })
-
-  freed = Progress { ..self, places: kept }
-  setter = kept.find(none) else return freed
-  station = range_list(0, @plan.stations.size).find_where(at => @is_waiting(at)) else return freed
-  freed.with_setter_at(setter, station)
+// A setter whose station is finished is free.
+spec fn Progress.places_kept(self) -> List<Size?> {
+  @places.map(place => if place is some(station) and @needs_setter(station) { place } else { none })
 }
 
-spec fn Progress.with_setter_at(self, setter: Size, station: Size) -> Progress {
-  Progress {
-    ..self,
-    places: List.filled_by(@places.size, at => if at == setter {
-      some(station)
-    } else {
-      @places[at]
-    }),
-  }
+// The lowest-numbered free setter goes to the earliest waiting station. An entry frees one setter
+// or opens one station, so nobody else can go.
+spec fn Progress.next_places(self) -> List<Size?> {
+  opaque
+
+  claim result.size == @places.size
+
+  kept = @places_kept()
+  setter = kept.find(none) else return kept
+  station = range_list(0, @plan.stations.size).find_where(at => @is_waiting(at)) else return kept
+  moved(kept, setter, station)
+}
+
+spec fn Progress.dispatched(self) -> Progress { Progress { ..self, places: @next_places() } }
+
+spec fn moved(places: [Size?], setter: Int, station: Size) -> List<Size?> {
+  List.filled_by(places.size, at => if at == setter { some(station) } else { places[at] })
 }
 
 pub spec fn Progress.allows(self, entry: Entry) -> Bool {
@@ -110,7 +111,7 @@ pub spec fn Progress.after(self, entry: Entry) -> Progress {
   match entry {
     :tick(step) => Progress { ..self, done: @done.with_key(step) }.dispatched()
     :untick(step) => Progress { ..self, done: @done.without(step) }.dispatched()
-    :send(setter, station) => @with_setter_at(setter, station)
+    :send(setter, station) => Progress { ..self, places: moved(@places, setter, station) }
     :beat => @after_beat()
   }
 }
@@ -122,7 +123,7 @@ spec fn Progress.after_beat(self) -> Progress {
     step.station == station and @plan.calls_for(step) and not @done.has(step)
   }
 
-  next = if is_held { self } else { Progress { ..self, moves: @moves + 1 }.dispatched() }
+  next = Progress { ..self, moves: if is_held { @moves } else { @moves + 1 } }.dispatched()
   held_by: Int? = if is_held { station } else { none }
   call = Call { moves: next.moves, held_by, done: @done, waiting: next.waiting() }
   Progress { ..next, calls: @calls + [call] }

@@ -27,6 +27,22 @@ pub fn Roster.setter_at(self, station: Size) -> Size? { @places.find(station) }
 // Whether the station has a setter, or is waiting for one.
 pub fn Roster.covers(self, station: Size) -> Bool { @places.has(station) or @waiting.has(station) }
 
+// Whether this follows from `was` with no send. One setter at most has moved, and not off
+// unfinished work. If they took a station, no lower number was free, and no earlier station was
+// waiting.
+pub spec fn Roster.follows_unsent(self, was: Roster) -> Bool {
+  @places.size == was.places.size and every setter, place in @places {
+    if place != was.places[setter] {
+      (every other in 0..@places.size { other == setter or @places[other] == was.places[other] })
+        and (if was.places[setter] is some(left) { not @covers(left) })
+        and if place is some(station) {
+          (every lower in 0..setter { @places[lower] is not none })
+            and every other in @waiting { station < other }
+        }
+    }
+  }
+}
+
 // A station that has come to need a setter takes the lowest-numbered free one, or waits.
 pub fn Roster.request(edit self, station: Size) {
   if not @has_setters() or @covers(station) { return }

@@ -36,7 +36,9 @@ pub view Conveyor(run: Changeover) {
       <span class="key-old">{run.plan.outgoing}</span>
       <span class="key-gap">"Gap of {run.belt.gap}"</span>
       <span class="key-new">{run.plan.incoming}</span>
-      if run.roster.has_setters() { <small class="free">{wording.free_setters(run.roster)}</small> }
+      if run.roster.has_setters() {
+        <small class="free">{wording.free_setters(run.roster)}</small>
+      }
     </figcaption>
   </figure>
 }
