@@ -4,6 +4,8 @@ import ./belt { Belt, Gap }
 import ./plan { Plan, Step }
 import ./setters { Roster, SetterCount }
 
+part proofs/changeover
+
 // A beat in which the line stood still. `open` is what the station still had to do.
 pub data Hold { station: Size, open: List<Step> }
 
@@ -201,37 +203,9 @@ pub proof fn never_jams(run: Changeover) {
   // If the station that's in the way is waiting, the first setter is at another that has work.
   if run.next_hold() is some(hold) {
     prove run.is_in_the_way(hold.open[0])
-    can_be_advanced(run, fitting(hold.open[0]))
-    if run.roster.waiting.has(hold.station) {
-      prove run.roster.places[0] is not none
-      if run.roster.places[0] is some(station) {
-        prove run.roster.covers(station) and not run.roster.waiting.has(station)
-        prove run.needs_setter(station)
-        prove every step: Step {
-          if step.station == station
-              and step.phase == :fit
-              and run.plan.calls_for(step)
-              and not run.done.has(step) {
-            any next: Step { not run.done.has(next) and run.lock(next) is none }
-          }
-        } by {
-          can_be_advanced(run, step)
-        }
-      }
-    }
+    can_fetch_or_fit(run, fitting(hold.open[0]))
+    if run.roster.waiting.has(hold.station) { first_setter_has_work(run) }
   }
-}
-
-proof fn can_be_advanced(run: Changeover, step: Step) {
-  require step.phase == :fit and run.plan.calls_for(step) and not run.done.has(step)
-  require run.belt.first_new_place() < step.station < run.belt.last_old_place()
-  claim if not run.roster.waiting.has(step.station) {
-    any next: Step { not run.done.has(next) and run.lock(next) is none }
-  }
-
-  prove run.roster.waiting.has(step.station)
-    or run.lock(step) is none
-    or (not run.done.has(fetching(step)) and run.lock(fetching(step)) is none)
 }
 
 // It's over once the first new unit has rolled off the end of the line.

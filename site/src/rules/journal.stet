@@ -35,10 +35,9 @@ pub fn apply(edit run: Changeover, entry: Entry) -> Bool {
     }
   } by {
     rulebook.setters_agree(was, entry, old run, run)
-    prove result == was.allows(entry) by { cases entry }
-    prove if result { was.after(entry).moves == run.belt.moves } by { cases entry }
-    prove if result { was.after(entry).places == run.roster.places } by { cases entry }
-    cases entry
+    prove result == was.allows(entry)
+    prove if result { was.after(entry).moves == run.belt.moves }
+    prove if result { was.after(entry).places == run.roster.places }
   }
 
   match entry {

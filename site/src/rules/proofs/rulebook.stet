@@ -32,16 +32,7 @@ proof fn places_agree(now: Progress, before: Roster, after: Roster) {
       prove now.next_places() == moved(kept, setter, station)
     } else {
       prove after.waiting.is_empty()
-      prove now.next_places() == kept
     }
-  } else {
-    prove every at in 0..kept.size {
-      range_list(0, kept.size)[at] == at and after.places[at] == before.places[at]
-    }
-
-    prove kept == after.places
-    waiting_agrees(now, after)
-    prove now.next_places() == kept
   }
 }
 
@@ -52,11 +43,6 @@ spec fn Progress.has_same_work(self, run: Changeover) -> Bool {
     and run.belt.moves == @moves
     and run.roster.places.size == @places.size
     and every step: Step { run.done.has(step) == @done.has(step) }
-}
-
-proof fn needs_agree(now: Progress, run: Changeover) {
-  require now.has_same_work(run)
-  claim every station: Size { run.roster.covers(station) == now.needs_setter(station) }
 }
 
 // If a run agrees with the rulebook on the belt and the ticks, it does on the setters too.
@@ -74,17 +60,12 @@ pub proof fn setters_agree(was: Progress, entry: Entry, before: Changeover, afte
     }
   }
 
-  needs_agree(was, before)
-  waiting_agrees(was, before.roster)
   next = was.after(entry)
   if entry is not :send(_, _)
       and next.has_same_work(after)
       and after.roster.follows_unsent(before.roster) {
     undispatched = Progress { ..was, moves: next.moves, done: next.done }
-    prove next.places == undispatched.next_places()
-    needs_agree(undispatched, after)
     places_agree(undispatched, before.roster, after.roster)
-    needs_agree(next, after)
     waiting_agrees(next, after.roster)
   }
 }
