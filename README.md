@@ -13,7 +13,7 @@ It's written in Stet, whose pages are experimental. It has been tried only in Ch
 The first visit has a made-up line of eight stations. Press **Watch a rehearsal** to see a pretend crew change it over. You can take over at any point, and a rehearsal isn't saved.
 
 1. **Setups.** The planner puts the stations in order, and enters each model's fixtures, parts and settings, with the time that each takes to change. Setups can also go to and from a spreadsheet, as CSV.
-2. **Plan.** This lists what can be fetched early and what needs the station empty. A chart forecasts the output that each width of gap would lose.
+2. **Plan.** This lists what can be fetched early and what needs the station empty. A chart forecasts the output that each width of gap would lose. If a few setters share the work, it shows who goes where.
 3. **Line.** The supervisor calls one beat at a time, by the button or the N key, and ticks off steps as the gap passes. Undo takes back a mistaken beat, tick or send.
 4. **Report.** This ranks the stations that held up the line, lists the steps that they still had open, and draws the changeover beat by beat. The last ten closed changeovers are kept, apart from any that had no beats.
 
@@ -48,19 +48,20 @@ The first visit has a made-up line of eight stations. Press **Watch a rehearsal*
 - Parts and settings wait for an empty station, as fixtures do.
 - Any setter can do any change, two never share a station, and walking isn't counted. Nor is fetching.
 - A hold counts only when a beat is called. A long wait with no press isn't in the report.
-- Removing a station, an item or a model doesn't ask, and relies on Undo. That lasts until a reload, or until another tab saves the setups or the gap.
+- Removing a station, an item or a model doesn't ask, and relies on Undo. That lasts until a reload, or until another tab saves the setups or a field on Plan.
 - A new item that's half entered is dropped when its screen, station or models change.
 - Ten reports are kept, and the warning before Start knows only of those ten changeovers.
 - One person uses a browser at a time. Its storage has no lock, so of two presses in different tabs within about 5 ms, one can be lost.
 - An open changeover's stations and items are matched to the setups by name, so renaming one that has a change raises the warning about a correction. It then lists the new name with its value, and the old one as "Not used". A change of case or spacing isn't a new name.
 - A value that's the same for both models, and is corrected for both, calls for no change and raises no warning.
+- An earlier version of the page drops the number of setters, and can't read changeovers once one has a send. So reload every open tab after this update.
 - A changeover that an earlier version started finds its old model by name, so renaming that model makes Line say that it's gone.
 
 ## Its rules
 
 ### Proved
 
-These hold for every line, every gap and every order of beats and ticks. The claims are in site/src/rules, apart from the last two.
+These hold for every line, gap and number of setters, and every order of beats, ticks and sends. The claims are in site/src/rules, apart from the last two.
 
 | Rule | File |
 |-|-|
@@ -69,27 +70,33 @@ These hold for every line, every gap and every order of beats and ticks. The cla
 | No change is ticked off at a station before the last old unit has left it. That goes for parts and settings as well as fixtures. | changeover.stet |
 | No new unit is in a station that has a step left to do, and no changeover is complete with a step left. | changeover.stet |
 | No new fixture or part is fitted before it's fetched. | changeover.stet |
-| The rules don't jam the line. What's needed can always be fetched, and then fitted once its station is empty. Until the changeover is complete, a beat moves the line unless the station in front of the first new unit has a step left. | changeover.stet |
+| The rules don't jam the line. What's needed can always be fetched, and then fitted once its station is empty and has a crew or a setter. Until the changeover is complete, a beat moves the line unless the station in front of the first new unit has a step left. | changeover.stet |
+| However setters are sent, there's a step that can be ticked whenever the line would be held. | changeover.stet |
+| On the line, each setter has one place at most, no station has two, and none waits while a setter is free. | setters.stet |
+| No setter is at a station that has a unit in it. With setters, no change is ticked without one, and just the empty stations that have a change left have one or are waiting. No beat, tick or untick takes a setter off unfinished work. | changeover.stet |
+| With setters, each station that has changes is on one route, once, for as long as its changes take. No setter is at two stations at once, or at one that has a unit in it, given the holds that are forecast. That work begins as soon as it can, by the lowest-numbered free setter, and that no hold is longer than it need be, are only tested. | forecast.stet |
 | The reason that's given for a locked step is true. | changeover.stet |
 | A station counts as ready just when it's empty and has no step left. | changeover.stet |
 | Units keep their exact order. A move takes each one place forward, none overtakes another or crosses the gap, and the gap keeps its width. | belt.stet |
-| A saved changeover is rebuilt with its own plan and gap. Only a beat moves the line, and a tick or an untick changes only its own step. Each is recorded if the rules allow it, and otherwise changes nothing. | journal.stet |
-| Undo takes back exactly the last beat, tick or untick that was recorded. | journal.stet |
-| Beats, ticks and Undo leave the open changeover's plan and the closed changeovers alone. Starting again never replaces one that's open. Closing keeps the last ten that had a beat. | logbook.stet |
+| A saved changeover is rebuilt with its own plan, gap and number of setters. Only a beat moves the line, and a tick or an untick changes only its own step. Each is recorded if the rules allow it, and otherwise changes nothing. | journal.stet |
+| The lowest-numbered free setter goes to the earliest waiting station. Any setter can be sent to a waiting station and to no other, and a send moves just that setter. | journal.stet |
+| Undo takes back exactly the last beat, tick, untick or send that was recorded, which puts the setters back too. | journal.stet |
+| Beats, ticks, sends and Undo leave the open changeover's plan and the closed changeovers alone. Starting again never replaces one that's open. Closing keeps the last ten that had a beat. | logbook.stet |
 | The last complete changeover is found among those that are kept, and so are just the changes that abandoned ones have made since, with the values that their plans had. Their order is only tested. | leftovers.stet |
 | The line is in doubt just when there's such a change, or the last complete changeover's model isn't the one to change from. Finding that model in the setups is only tested. | leftovers.stet |
 | No changeover starts while the line is in doubt, unless that same doubt has been confirmed. Otherwise, if none is open, one starts with the plan that the setups give. That the box confirms it, and when the box clears, are only tested. | logbook.stet |
 | If no correction is found, the plan has every change that the setups call for, and no other. The comparison names just the items whose changes differ, each with its new value. Passing that list on, finding the two models, and which names count as the same are only tested. | corrections.stet |
 | The report charges each held beat to the station that wasn't ready, and ranks the worst station first. The stations' holds add up to its total. | report.stet |
 | The report's counts of beats and of lost units, each station's beats in the timeline, and the steps that the line waited for, with the beats that each was open, are those of the journal. | report.stet |
+| The report has just the beats that left each station waiting. Listing those stations, the timeline's marks and the download's column are only tested. | report.stet |
 | `floor.save`, which saves the logbook, is never called during a rehearsal. For Start and Close, which a rehearsal doesn't offer, that's checked on every call. That nothing else saves the logbook is only tested. | app.stet |
 | `Setups.replace_with`, which replaces all the setups, is called only after a question has been answered yes. What the question says is only tested. | app.stet |
 
-Three definitions say what those words mean, and are worth reading against the brief: `Plan.calls_for` in plan.stet has which steps there are, `last_old_place` and `first_new_place` in belt.stet have where the units are, and rulebook.stet has what each beat and tick does. The page never runs them, and they call none of its code.
+Three definitions say what those words mean, and are worth reading against the brief: `Plan.calls_for` in plan.stet has which steps there are, `last_old_place` and `first_new_place` in belt.stet have where the units are, and rulebook.stet has what each beat, tick and send does. The page never runs them, and they call none of its code.
 
 ### Where the proofs stop
 
-- They begin at the setups or the journal that a function is given, and end at the value that it returns. Apart from the two in app.stet, no claim covers site/src/state or site/src/views: that a button sends the right entry, that Start passes on the setups, gap and tick on screen, or that the page draws what it's given.
+- They begin at the setups or the journal that a function is given, and end at the value that it returns. Apart from the two in app.stet, no claim covers site/src/state or site/src/views: that a button sends the right entry, that Start passes on the setups, gap, setters and tick on screen, or that the page draws what it's given.
 - A changeover's claims are about its own plan. They don't say that the line began set up for the outgoing model, or that anyone acts on a correction.
 - The claims in app.stet assume Stet's experimental model of a page's state.
 - They're about calls that return. Only `Belt.slot` is also proved never to panic.
@@ -98,17 +105,18 @@ Three definitions say what those words mean, and are worth reading against the b
 
 ### Checked as the page runs
 
-The limits on the gap and on seconds, and that a name isn't blank, are checked on what's typed, imported or read from storage. Each edit and import is checked for a newly repeated name, each press on Line for whether the tab was showing the changeovers that are saved, and Start for the setups too.
+The limits on the gap, on setters and on seconds, and that a name isn't blank, are checked on what's typed, imported or read from storage. Each edit and import is checked for a newly repeated name, each press on Line for whether the tab was showing the changeovers that are saved, and Start for the setups too.
 
 ### Only tested
 
-- The Line and Report screens, against a plain model of the belt, through whole changeovers with two tabs, reloads and Undo. The tabs take turns, or one misses the other's save.
+- The Line and Report screens, against a plain model of the belt, through whole changeovers with two tabs, reloads and Undo, with and without setters. The tabs take turns, or one misses the other's save.
 - Editing, against a plain sheet, which includes what a new item gives the models that are off screen.
 - CSV, by reading back generated setups, and that an import keeps a generated file's order or refuses it.
 - That each field outside a form keeps its text when the page is left, and never saves it for another model, item or station.
 - When the warning about earlier changeovers shows, including the match of their models to the setups, and that Start then waits for the box.
 - The list of corrections and its order, against a plain sheet under generated edits.
-- The forecast, against a simulated crew on generated lines.
+- The forecast's holds and routes, the advised gap and the fewest setters, against a plain model that goes a second at a time, on generated lines.
+- That a rehearsal follows the forecast, and that Play completes one after generated beats, ticks and sends.
 - By examples: tidying what's typed, all wording, the report's headline, times and download, the order of tied stations, saving, use by keyboard, which model the next changeover starts from, and the rest of what the page draws.
 
 ## Where the brief was silent
@@ -119,6 +127,10 @@ The limits on the gap and on seconds, and that a name isn't blank, are checked o
 - Values are compared as text. Extra spaces and invisible characters are dropped as a value is entered, but case counts, since mA isn't MA. A blank means that the model doesn't use the item.
 - A changeover keeps the plan that it started with, whatever is edited later. Closing a complete one makes its new model the one to change from next, even if that's been renamed or imported again. If it's gone from the setups, or they can't be read, the page says so and leaves them alone.
 - A correction is any difference in a change's kind, old value or new value, or a change that's added or dropped. Corrections are listed in the setups' order, followed by planned items that the setups no longer have, as "Not used". None is shown in a rehearsal, or while the setups can't be read.
+- A station waits in a beat if it's waiting just after that beat is called. A wait that begins and ends between two beats isn't counted.
+- The fewest setters are judged by the total of held beats, wherever they fall.
+- Setters is hidden while there's nothing to change, as the gap is. An import leaves it alone.
+- In a rehearsal, a setter who's sent elsewhere starts there at once. The change that they left takes its whole time again.
 - The box before Start also clears on a reload, on leaving Line, and after a rehearsal.
 - If another tab changes the number of stations while the question about replacing them is up, it's asked again.
 - If a tab has missed another's save of a changeover, its next press on Line isn't recorded, and nor is a Start if it has missed a change to the setups. It catches up, and says so.
@@ -126,7 +138,7 @@ The limits on the gap and on seconds, and that a name isn't blank, are checked o
 
 ## The code
 
-site/src/rules has plain types and functions, site/src/state has what's stored, and site/src/views draws it. A changeover is saved as a journal of beats and ticks, and is rebuilt by putting those through the proved rules again.
+site/src/rules has plain types and functions, site/src/state has what's stored, and site/src/views draws it. A changeover is saved as a journal of beats, ticks and sends, and is rebuilt by putting those through the proved rules again. The setters' places follow from those, and aren't saved.
 
 The page uses Stet's look, data_table, sortable, undo, uploads, icons, dialog, toasts, tabs, menus, tooltips and shortcuts. It leaves out these parts:
 
