@@ -14,8 +14,18 @@ The first visit has a made-up line of eight stations. Press **Watch a rehearsal*
 
 1. **Setups.** The planner puts the stations in order, and enters each model's fixtures, parts and settings, with the time that each takes to change. Setups can also go to and from a spreadsheet, as CSV.
 2. **Plan.** This lists what can be fetched early and what needs the station empty. A chart forecasts the output that each width of gap would lose. If a few setters share the work, it shows who goes where.
-3. **Line.** The supervisor calls one beat at a time, by the button or the N key, and ticks off steps as the gap passes. Undo takes back a mistaken beat, tick or send.
+3. **Line.** The supervisor calls one beat at a time, by the button or the N key, and ticks off steps as the gap passes, one by one or a station at a time. Undo takes back a mistaken beat, tick, send or All done.
 4. **Report.** This ranks the stations that held up the line, lists the steps that they still had open, and draws the changeover beat by beat. The last ten closed changeovers are kept, apart from any that had no beats.
+
+## Ticking off a whole station
+
+On Line, a station's card has **All done** while the station has a step left. One press ticks its remaining steps, fetching and changes alike. It asks nothing, calls no beat, never ticks another station's step, and never unticks.
+
+- **It ticks no change that the station's own boxes would refuse.** If the last old unit hasn't left the station, or it's waiting for a setter, the press ticks just the fetching, and the button's tip says why. With nothing left to fetch there, the button is dimmed and does nothing.
+- **Its ticks are like any others.** Each can be unticked by itself, a setter whose station is finished moves on, and beats that were already held stay in the report.
+- **One Undo takes back the whole press,** and puts the ticks and the setters back as they were, even after a reload or in another tab.
+- **In a rehearsal** it takes over from the crew, who still tick one step at a time.
+- When the button goes, the keyboard's focus stays on the card.
 
 ## Sharing a few setters
 
