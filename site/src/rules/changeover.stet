@@ -170,6 +170,30 @@ pub fn Changeover.open_steps(self, station: Size) -> List<Step> {
   steps.filter(step => not @done.has(step))
 }
 
+// Why the changes that a station has left can't be ticked, even once they've been fetched.
+pub fn Changeover.station_lock(self, station: Size) -> Lock? {
+  if @belt.slot(station) is :old_unit(_) { return :old_unit_to_come }
+  if @roster.waiting.has(station) { :no_setter } else { none }
+}
+
+// Returns what All done would tick: a station's open steps, less any changes that are locked.
+pub fn Changeover.steps_in_reach(self, station: Size) -> List<Step> {
+  if station >= @plan.stations.size { return [] }
+  is_locked = @station_lock(station) is not none
+  @open_steps(station).filter(step => step.phase == :fetch or not is_locked)
+}
+
+// Ticks all that can be ticked at a station. Returns false if that's nothing.
+pub fn Changeover.mark_all(edit self, station: Size) -> Bool {
+  steps = @steps_in_reach(station)
+  if steps.is_empty() { return false }
+  for step in steps { _ = @done.add(step) }
+
+  // If the station has a setter, nothing there was locked, and so it's finished.
+  @roster.release(station)
+  true
+}
+
 // Whether the first new unit is just outside this step's station, and the step isn't done.
 spec fn Changeover.is_in_the_way(self, step: Step) -> Bool {
   @plan.calls_for(step) and not @done.has(step) and step.station == @belt.first_new_place() + 1

@@ -12,7 +12,14 @@ pub type BeatSeconds = Int where 1 <= it <= 3600, "must be from 1 to 3,600 secon
 // With no number of setters, every station has its own crew.
 pub data Pacing is Json { gap: Gap, beat_seconds: BeatSeconds, setters: SetterCount? = none }
 
-pub type Entry = beat | tick(Step) | untick(Step) | send(setter: Size, station: Size)
+// A press of All done is a single `tick_all`, so that one Undo takes it back.
+pub type Entry =
+  | beat
+  | tick(Step)
+  | untick(Step)
+  | send(setter: Size, station: Size)
+  | tick_all(station: Size)
+
 pub Entry is Json
 
 // It has its own copy of the plan, so later edits to the setups can't disturb it.
@@ -45,6 +52,7 @@ pub fn apply(edit run: Changeover, entry: Entry) -> Bool {
     :tick(step) => not run.done.has(step) and run.mark(step, true)
     :untick(step) => run.done.has(step) and run.mark(step, false)
     :send(setter, station) => run.send(setter, station)
+    :tick_all(station) => run.mark_all(station)
   }
 }
 

@@ -94,7 +94,28 @@ pub spec fn Progress.allows(self, entry: Entry) -> Bool {
       and (step.phase == :fetch or @places.is_empty() or @places.has(step.station))
     :untick(step) => @done.has(step) and @is_unlocked(step)
     :send(setter, station) => setter < @places.size and @is_waiting(station)
+    :tick_all(station) => any step: Step { @is_in_reach(step, station) }
   }
+}
+
+// All done ticks what a station has left, but no change while an old unit or a setter is to come.
+pub spec fn Progress.is_in_reach(self, step: Step, station: Size) -> Bool {
+  can_change = @has_old_left(station) and (@places.is_empty() or @places.has(station))
+  step.station == station
+    and @plan.calls_for(step)
+    and not @done.has(step)
+    and (step.phase == :fetch or can_change)
+}
+
+spec fn Progress.done_after_all(self, station: Size) -> SpecSet<Step> {
+  opaque
+
+  claim every step: Step { result.has(step) == (@done.has(step) or @is_in_reach(step, station)) }
+
+  changes = range_list(0, @plan.stations.get(station)?.changes.size else 0)
+  fetches = changes.map(change => Step { station, change, phase: :fetch })
+  fits = changes.map(change => Step { station, change, phase: :fit })
+  @done.union(SpecSet.of(fetches + fits).filter(step => @is_in_reach(step, station)))
 }
 
 pub spec fn Progress.is_unlocked(self, step: Step) -> Bool {
@@ -112,6 +133,7 @@ pub spec fn Progress.after(self, entry: Entry) -> Progress {
     :tick(step) => Progress { ..self, done: @done.with_key(step) }.dispatched()
     :untick(step) => Progress { ..self, done: @done.without(step) }.dispatched()
     :send(setter, station) => Progress { ..self, places: moved(@places, setter, station) }
+    :tick_all(station) => Progress { ..self, done: @done_after_all(station) }.dispatched()
     :beat => @after_beat()
   }
 }
