@@ -31,9 +31,17 @@ fn start_times(log: Journal) -> List<Int> {
   var began = List.filled(run.roster.places.size, 0), now = 0
   for entry in log.entries {
     (places, next_beat) = (copy run.roster.places, run.beats.size * log.pacing.beat_seconds)
+    ticked: List<Step> = match entry {
+      :tick(step) => [step]
+      :tick_all(station) => run.steps_in_reach(station)
+      :beat | :untick(_) | :send(_, _) => []
+    }
+
     if not journal.apply(edit run, entry) { continue }
     if entry == :beat { now = next_beat }
-    if entry is :tick(step) and step.phase == :fit and places.find(step.station) is some(setter) {
+    for step in ticked.filter(step => step.phase == :fit) {
+      setter = places.find(step.station) else continue
+
       // A change that's ticked by hand can be early or late, but it's still within this beat.
       now = (began[setter] + log.plan.change(step).seconds).clamp(now, next_beat)
       began[setter] = now

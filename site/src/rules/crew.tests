@@ -45,11 +45,12 @@ test "the crew completes a rehearsal, whatever was done by hand" (small: SmallLi
       continue
     }
 
-    log.record(match choices.below(5) {
+    log.record(match choices.below(6) {
       0 => :tick(step)
       1 => :untick(step)
       2 => :send(choices.below(small.setters), step.station)
       3 => :beat
+      4 => :tick_all(step.station)
       else => next_entry(log) else break
     })
   }
@@ -68,4 +69,31 @@ test "a setter who's been sent elsewhere starts there at once, and takes the tim
 
   // They work from 1:00 to 3:00 and then to 13:00, and the first station was due at 2:00.
   expect log.replay().beats_held() == 11
+}
+
+test "after All done, the crew go on as if each step had been ticked by hand" (
+  small: SmallLine,
+  turns: u8,
+) {
+  var pressed = Journal { plan: small.plan(), pacing: small.pacing() }
+  for _ in 0..turns % 16 { pressed.record(next_entry(pressed) else return) }
+  station = pressed.replay().roster.places[0] else return
+  var by_hand = copy pressed
+  for step in pressed.replay().open_steps(station) { by_hand.record(:tick(step)) }
+  pressed.record(:tick_all(station))
+  expect play(edit pressed) == play(edit by_hand)
+  expect pressed.replay() == by_hand.replay()
+}
+
+test "a setter who's freed by All done starts the next station when the last was due to end" {
+  var log = Journal {
+    plan: settings_taking([[40, 50], [100]]),
+    pacing: Pacing { gap: 2, beat_seconds: 60, setters: 1 },
+    entries: [:beat, :beat, :tick_all(0)],
+  }
+
+  _ = play(edit log)
+
+  // They work from 1:30 to 3:10, and the second station was due at 3:00.
+  expect log.replay().beats_held() == 1
 }
