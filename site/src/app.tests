@@ -84,6 +84,14 @@ test "a changeover that was left open before there were setters goes on with non
   expect rows[1..] == ["Drum,1,0,Set Torque (1 beat)", "Door,0,0,"]
 }
 
+test "a changeover that an earlier version left open has All done" {
+  tab = open_tab("/")
+  tab.store(:unsent, "logbook", logbook_before_setters)
+  tab.reload()
+  tab.click("All done at Drum")
+  expect tally(tab) == ["2", "0", "1 of 2"]
+}
+
 test "random use never breaks the page" {
   set_time_limit(120s)
   tab = start()

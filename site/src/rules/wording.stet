@@ -1,5 +1,5 @@
 // How steps, times and the state of the line are put into words.
-import ./changeover { Changeover }
+import ./changeover { Changeover, Lock }
 import ./plan { Change, Phase }
 import ./setters { Roster }
 import ./setups { Kind }
@@ -56,6 +56,11 @@ pub fn prompt(run: Changeover) -> Instruction {
   }
 
   Instruction { title: "Clear to move", detail }
+}
+
+// Says why All done leaves a station's changes alone.
+pub fn all_done_tip(lock: Lock, has_fetching: Bool) -> Text {
+  if has_fetching { "Ticks only the fetching. {lock.reason}" } else { lock.reason }
 }
 
 pub fn value(text: Str) -> Text {

@@ -5,6 +5,13 @@ h3 { font-size: 1.1rem; }
 
 article { gap: 0.25rem; padding: 0.9rem 1.1rem; }
 header { display: flex; justify-content: space-between; align-items: center; gap: 0.5rem; }
+
+/* All done has a column to itself, so that its going doesn't move another card under the finger. */
+article header { display: grid; grid-template-columns: minmax(0, 1fr) 5.5rem; row-gap: 0.2rem; }
+article header > * { grid-column: 1; }
+article header .badge { justify-self: start; }
+article header button { grid-area: 1 / 2 / span 2; min-height: 2.75rem; }
+
 .changing { border-left: 5px solid var(--empty); }
 .blocking { border-left: 5px solid var(--held); }
 .ready { border-left: 5px solid #2fb563; }
@@ -31,7 +38,7 @@ label:has(:enabled):hover { background: var(--muted); cursor: pointer; }
 input { flex: none; width: 1.35rem; height: 1.35rem; margin: 0; }
 
 /* A step that gets the focus scrolls clear of the controls, which stay at the top of the window. */
-label, input, article, .staffing :global(button) { scroll-margin-top: 15rem; }
+label, input, article, button, .staffing :global(button) { scroll-margin-top: 15rem; }
 
 .done, .waiting { color: var(--muted-foreground); }
 .done :global(.title) { text-decoration: line-through; }

@@ -40,7 +40,7 @@ view Card(run: Changeover, station: Size) {
   planned = run.plan.stations.get(station) else return
   status = run.status(station)
 
-  // The card takes the focus when a send removes its menu.
+  // The card takes the focus when a send removes its menu, or All done its button.
   <article class="panel {status.name}" tabindex="-1">
     <header>
       <h3>{planned.name}</h3>
@@ -52,6 +52,7 @@ view Card(run: Changeover, station: Size) {
         :blocking => <span class="badge danger">"New unit waiting"</span>
         :ready | :running_new => <span class="badge success">"Ready"</span>
       }
+      if not run.open_steps(station).is_empty() { <AllDoneButton run={run} station={station}/> }
     </header>
     if run.roster.has_setters() and status != :running_old and not planned.changes.is_empty() {
       <Staffing run={run} station={station}/>
@@ -61,6 +62,22 @@ view Card(run: Changeover, station: Size) {
       for phase in Phase.all { <Steps run={run} station={station} phase={phase}/> }
     </div>
   </article>
+}
+
+view AllDoneButton(run: Changeover, station: Size) {
+  can_tick = not run.steps_in_reach(station).is_empty()
+  tip = run.station_lock(station).map(lock => wording.all_done_tip(lock, can_tick))
+
+  // It's dimmed and not disabled, so that it keeps the focus and can give its reason.
+  <button
+    aria-label="All done at {run.plan.stations[station].name}"
+    aria-description={tip}
+    aria-disabled={not can_tick}
+    data-tip={tip}
+    on.click={if can_tick { floor.record(:tick_all(station)) }}
+  >
+    "All done"
+  </button>
 }
 
 view Staffing(run: Changeover, station: Size) {

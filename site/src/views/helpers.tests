@@ -41,6 +41,14 @@ pub fn start_with(setters: Int, gap: Int, beats: Int = 0) -> BrowserTab {
   tab
 }
 
+// Returns each station that has a setter or is waiting, on which the cards and the belt agree.
+pub fn places(tab: BrowserTab) -> Text {
+  on_belt = tab.texts(css(".gantry:has(.post span) :is(strong, .post span)")).join(" ")
+  on_cards = tab.texts(css("article:has(.staffing .badge) :is(h3, .staffing .badge)")).join(" ")
+  expect on_cards == on_belt
+  on_belt
+}
+
 pub fn send_first_setter(tab: BrowserTab, from: Str, to: Str) {
   tab.click("Send a setter to {to}")
   tab.click("Setter 1, from {from}")

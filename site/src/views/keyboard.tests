@@ -38,7 +38,7 @@ test "the step that has the focus is never hidden under the line's controls" {
   tab = start()
   tab.resize(each(360, 768, 1280), 600)
   tab.focus("Fetch Unbalance weight at Final test")
-  for key in List.filled(10, "shift+tab") + List.filled(10, "tab") {
+  for key in List.filled(17, "shift+tab") + List.filled(17, "tab") {
     tab.press(key)
     expect not tab.bounding_box(css(":focus")).overlaps(tab.bounding_box(css(".controls")))
   }

@@ -1,16 +1,8 @@
 // Setters on Line.
 import test_tabs { BrowserTab, css, open_tab, wait }
-import ./helpers { enter, plan_with, ready_cabinet, send_first_setter, start_with, tally }
+import ./helpers { enter, places, plan_with, ready_cabinet, send_first_setter, start_with, tally }
 
 with test_tabs
-
-// Returns each station that has a setter or is waiting, on which the cards and the belt agree.
-fn places(tab: BrowserTab) -> Text {
-  on_belt = tab.texts(css(".gantry:has(.post span) :is(strong, .post span)")).join(" ")
-  on_cards = tab.texts(css("article:has(.staffing .badge) :is(h3, .staffing .badge)")).join(" ")
-  expect on_cards == on_belt
-  on_belt
-}
 
 fn lock_reason(tab: BrowserTab, step: Str) -> Text? {
   expect tab.is_disabled(step)
@@ -104,8 +96,10 @@ test "the keyboard can send a setter, and keeps its place" {
   tab.press_in("Send a setter to Drum", "enter")
   for key in ["n", "down", "enter"] { tab.press(key) }
   expect places(tab) == "Cabinet Setter 1 Suspension Waiting Drum Setter 2"
-  tab.press("tab")
-  expect tab.is_focused("Fetch Tub cradle at Drum")
+  for control in ["All done at Drum", "Fetch Tub cradle at Drum"] {
+    tab.press("tab")
+    expect tab.is_focused(control)
+  }
 }
 
 test "on a phone, every screen fits, and the beat's button stays put when a station has to wait" {

@@ -21,6 +21,8 @@ const line_presses: List<List<Text>> = [
   ["Next beat"],
   ["Undo"],
   ["Next beat"],
+  ["All done at Drum"],
+  ["Undo"],
   ["Set Torque at Drum"],
   ["Next beat"],
   ["Next beat"],
