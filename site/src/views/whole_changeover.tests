@@ -83,6 +83,19 @@ fn Line.toggle(edit self, job: Job) {
   @move_setters()
 }
 
+fn Line.jobs_left(self, station: Int) -> List<Job> {
+  Job.all.filter(job => job.station == station and not @done.has(job))
+}
+
+fn Line.can_tick_at(self, station: Int) -> Bool { @jobs_left(station).any(job => @can_toggle(job)) }
+
+// A station's fetching is listed before its changes.
+fn Line.all_done(edit self, station: Int) {
+  for job in @jobs_left(station) {
+    if @can_toggle(job) { @toggle(job) }
+  }
+}
+
 fn Line.beat(edit self) {
   @beats += 1
   moved: List<Text> = [@queue[0]] + @belt[..stations.size]
@@ -106,6 +119,14 @@ fn expect_line(tab: BrowserTab, line: Line) {
     is_shown = tab.is_visible(job.label())
     expect (is_shown and not tab.is_disabled(job.label())) == line.can_toggle(job)
     if is_shown { expect tab.is_checked(job.label()) == line.done.has(job) }
+  }
+
+  for at, name in stations {
+    is_shown = tab.is_visible("All done at {name}")
+    expect is_shown == not line.jobs_left(at).is_empty()
+    if is_shown {
+      expect tab.is_disabled("All done at {name}") == not line.can_tick_at(at)
+    }
   }
 
   if line.setters.is_empty() { return }
@@ -149,7 +170,20 @@ fn expect_report(tab: BrowserTab, line: Line, gap: Int) {
 
 test "a whole changeover agrees with a plain model, across two tabs, reloads and Undo" {
   set_time_limit(480s)
-  (gap, setters) = each((1, 0), (2, 0), (3, 0), (5, 0), (3, 1), (4, 1), (3, 2))
+
+  // All done makes a changeover short, so most runs go without it.
+  (gap, setters, uses_all_done) = each(
+    (1, 0, false),
+    (2, 0, false),
+    (3, 0, false),
+    (5, 0, false),
+    (3, 1, false),
+    (4, 1, false),
+    (3, 2, false),
+    (1, 0, true),
+    (3, 1, true),
+    (3, 2, true),
+  )
   var choices = random.new(gap)
   first = open_screen("Setups")
   import_csv(first, setups_csv)
@@ -164,7 +198,7 @@ test "a whole changeover agrees with a plain model, across two tabs, reloads and
     setters: List.filled(setters, none),
   }
 
-  var earlier = List<Line>(), sends = 0
+  var earlier = List<Line>(), sends = 0, presses = 0
 
   // Setters begin with every station empty, so that two need one at once.
   while setters > 0 and line.beats < stations.size {
@@ -196,6 +230,12 @@ test "a whole changeover agrees with a plain model, across two tabs, reloads and
         tab.click("Setter {setter + 1}, from {stations[from]}")
         sends += 1
       }
+      10..=11 if uses_all_done and line.can_tick_at(job.station) => {
+        earlier.push(line)
+        line.all_done(job.station)
+        tab.click("All done at {stations[job.station]}")
+        presses += 1
+      }
       else => {
         // Most ticks stay, so that the changeover gets to its end.
         if not line.can_toggle(job) or (line.done.has(job) and choices.below(4) > 0) { continue }
@@ -209,6 +249,7 @@ test "a whole changeover agrees with a plain model, across two tabs, reloads and
   }
 
   expect (sends > 0) == (setters == 1)
+  expect (presses > 0) == uses_all_done
   first.click("See the report")
   expect_report(first, line, gap)
 }
