@@ -172,6 +172,12 @@ pub fn Changeover.open_steps(self, station: Size) -> List<Step> {
 
 // Why the changes that a station has left can't be ticked, even once they've been fetched.
 pub fn Changeover.station_lock(self, station: Size) -> Lock? {
+  // The reason that's given is true.
+  claim if result is some(lock) {
+    (lock == :old_unit_to_come and station >= @belt.last_old_place())
+      or (lock == :no_setter and @roster.waiting.has(station))
+  }
+
   if @belt.slot(station) is :old_unit(_) { return :old_unit_to_come }
   if @roster.waiting.has(station) { :no_setter } else { none }
 }
@@ -185,9 +191,31 @@ pub fn Changeover.steps_in_reach(self, station: Size) -> List<Step> {
 
 // Ticks all that can be ticked at a station. Returns false if that's nothing.
 pub fn Changeover.mark_all(edit self, station: Size) -> Bool {
+  spec is_empty = old (@belt.first_new_place() < station < @belt.last_old_place())
+  spec is_staffed = old (@roster.places.is_empty() or @roster.places.has(station))
+
+  // An empty station that has a crew or a setter is finished. At any other, just the fetching is.
+  claim every step: Step {
+    if step.station == station and @plan.calls_for(step) {
+      @done.has(step) == (old @done.has(step) or step.phase == :fetch or (is_empty and is_staffed))
+    }
+  }
+
+  // It never unticks anything, or ticks another station's step.
+  claim every step in old @done { @done.has(step) }
+  claim every step in @done { step.station == station or old @done.has(step) }
+  claim if result {
+    any step in @done { not old @done.has(step) }
+  } else {
+    identical(self, old self)
+  }
+
+  claim @belt == old @belt and @beats == old @beats and @plan == old @plan
+  claim @roster.follows_unsent(old @roster)
+
   steps = @steps_in_reach(station)
   if steps.is_empty() { return false }
-  for step in steps { _ = @done.add(step) }
+  @done.extend(steps)
 
   // If the station has a setter, nothing there was locked, and so it's finished.
   @roster.release(station)

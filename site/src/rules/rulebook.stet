@@ -110,11 +110,17 @@ pub spec fn Progress.is_in_reach(self, step: Step, station: Size) -> Bool {
 spec fn Progress.done_after_all(self, station: Size) -> SpecSet<Step> {
   opaque
 
-  claim every step: Step { result.has(step) == (@done.has(step) or @is_in_reach(step, station)) }
+  claim every step: Step {
+    result.has(step) == (@done.has(step) or @is_in_reach(step, station))
+  }
 
   changes = range_list(0, @plan.stations.get(station)?.changes.size else 0)
   fetches = changes.map(change => Step { station, change, phase: :fetch })
   fits = changes.map(change => Step { station, change, phase: :fit })
+  prove every step: Step {
+    if @is_in_reach(step, station) { fetches[step.change] == step or fits[step.change] == step }
+  }
+
   @done.union(SpecSet.of(fetches + fits).filter(step => @is_in_reach(step, station)))
 }
 
