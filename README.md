@@ -21,7 +21,7 @@ The first visit has a made-up line of eight stations. Press **Watch a rehearsal*
 
 On Line, a station's card has **All done** while the station has a step left. One press ticks its remaining steps, fetching and changes alike. It asks nothing, calls no beat, never ticks another station's step, and never unticks.
 
-- **It ticks no change that the station's own boxes would refuse.** If the last old unit hasn't left the station, or it's waiting for a setter, the press ticks just the fetching, and the button's tip says why. With nothing left to fetch there, the button is dimmed and does nothing.
+- **It keeps the rules on when a change can be ticked.** If the last old unit hasn't left the station, or it's waiting for a setter, the press ticks just the fetching, and the button's tip says why. With nothing left to fetch there, the button is dimmed and does nothing.
 - **Its ticks are like any others.** Each can be unticked by itself, a setter whose station is finished moves on, and beats that were already held stay in the report.
 - **One Undo takes back the whole press,** and puts the ticks and the setters back as they were, even after a reload or in another tab.
 - **In a rehearsal** it takes over from the crew, who still tick one step at a time.
@@ -64,14 +64,14 @@ On Line, a station's card has **All done** while the station has a step left. On
 - One person uses a browser at a time. Its storage has no lock, so of two presses in different tabs within about 5 ms, one can be lost.
 - An open changeover's stations and items are matched to the setups by name, so renaming one that has a change raises the warning about a correction. It then lists the new name with its value, and the old one as "Not used". A change of case or spacing isn't a new name.
 - A value that's the same for both models, and is corrected for both, calls for no change and raises no warning.
-- An earlier version of the page drops the number of setters, and can't read changeovers once one has a send. So reload every open tab after this update.
+- An earlier version of the page can't read changeovers once one has a press of All done. One from before setters also drops their number, and can't read a send. So reload every open tab after this update.
 - A changeover that an earlier version started finds its old model by name, so renaming that model makes Line say that it's gone.
 
 ## Its rules
 
 ### Proved
 
-These hold for every line, gap and number of setters, and every order of beats, ticks and sends. The claims are in site/src/rules, apart from the last two.
+These hold for every line, gap and number of setters, and every order of beats, ticks, sends and presses of All done. The claims are in site/src/rules, apart from the last two.
 
 | Rule | File |
 |-|-|
@@ -85,13 +85,14 @@ These hold for every line, gap and number of setters, and every order of beats, 
 | On the line, each setter has one place at most, no station has two, and none waits while a setter is free. | setters.stet |
 | No setter is at a station that has a unit in it. With setters, no change is ticked without one, and just the empty stations that have a change left have one or are waiting. No beat, tick or untick takes a setter off unfinished work. | changeover.stet |
 | With setters, each station that has changes is on one route, once, for as long as its changes take. No setter is at two stations at once, or at one that has a unit in it, given the holds that are forecast. That work begins as soon as it can, by the lowest-numbered free setter, and that no hold is longer than it need be, are only tested. | forecast.stet |
-| The reason that's given for a locked step is true. | changeover.stet |
+| All done finishes an empty station that has a crew or a setter, and at any other it ticks just the fetching. It never ticks another station's step, unticks anything or calls a beat. | changeover.stet |
+| The reason that's given for a locked step, or for All done leaving the changes, is true. | changeover.stet |
 | A station counts as ready just when it's empty and has no step left. | changeover.stet |
 | Units keep their exact order. A move takes each one place forward, none overtakes another or crosses the gap, and the gap keeps its width. | belt.stet |
-| A saved changeover is rebuilt with its own plan, gap and number of setters. Only a beat moves the line, and a tick or an untick changes only its own step. Each is recorded if the rules allow it, and otherwise changes nothing. | journal.stet |
+| A saved changeover is rebuilt with its own plan, gap and number of setters. Only a beat moves the line, and a tick or an untick changes only its own step. Each is recorded if the rules allow it, as is a press of All done that has a step to tick, and otherwise changes nothing. | journal.stet |
 | The lowest-numbered free setter goes to the earliest waiting station. Any setter can be sent to a waiting station and to no other, and a send moves just that setter. | journal.stet |
-| Undo takes back exactly the last beat, tick, untick or send that was recorded, which puts the setters back too. | journal.stet |
-| Beats, ticks, sends and Undo leave the open changeover's plan and the closed changeovers alone. Starting again never replaces one that's open. Closing keeps the last ten that had a beat. | logbook.stet |
+| Undo takes back exactly the last beat, tick, untick, send or whole press of All done that was recorded, which puts the setters back too. | journal.stet |
+| Beats, ticks, sends, All done and Undo leave the open changeover's plan and the closed changeovers alone. Starting again never replaces one that's open. Closing keeps the last ten that had a beat. | logbook.stet |
 | The last complete changeover is found among those that are kept, and so are just the changes that abandoned ones have made since, with the values that their plans had. Their order is only tested. | leftovers.stet |
 | The line is in doubt just when there's such a change, or the last complete changeover's model isn't the one to change from. Finding that model in the setups is only tested. | leftovers.stet |
 | No changeover starts while the line is in doubt, unless that same doubt has been confirmed. Otherwise, if none is open, one starts with the plan that the setups give. That the box confirms it, and when the box clears, are only tested. | logbook.stet |
@@ -102,7 +103,7 @@ These hold for every line, gap and number of setters, and every order of beats, 
 | `floor.save`, which saves the logbook, is never called during a rehearsal. For Start and Close, which a rehearsal doesn't offer, that's checked on every call. That nothing else saves the logbook is only tested. | app.stet |
 | `Setups.replace_with`, which replaces all the setups, is called only after a question has been answered yes. What the question says is only tested. | app.stet |
 
-Three definitions say what those words mean, and are worth reading against the brief: `Plan.calls_for` in plan.stet has which steps there are, `last_old_place` and `first_new_place` in belt.stet have where the units are, and rulebook.stet has what each beat, tick and send does. The page never runs them, and they call none of its code.
+Three definitions say what those words mean, and are worth reading against the brief: `Plan.calls_for` in plan.stet has which steps there are, `last_old_place` and `first_new_place` in belt.stet have where the units are, and rulebook.stet has what each beat, tick, send and All done does. The page never runs them, and they call none of its code.
 
 ### Where the proofs stop
 
@@ -119,14 +120,15 @@ The limits on the gap, on setters and on seconds, and that a name isn't blank, a
 
 ### Only tested
 
-- The Line and Report screens, against a plain model of the belt, through whole changeovers with two tabs, reloads and Undo, with and without setters. The tabs take turns, or one misses the other's save.
+- The Line and Report screens, against a plain model of the belt, through whole changeovers with two tabs, reloads and Undo, with and without setters and All done. The tabs take turns, or one misses the other's save.
 - Editing, against a plain sheet, which includes what a new item gives the models that are off screen.
 - CSV, by reading back generated setups, and that an import keeps a generated file's order or refuses it.
 - That each field outside a form keeps its text when the page is left, and never saves it for another model, item or station.
 - When the warning about earlier changeovers shows, including the match of their models to the setups, and that Start then waits for the box.
 - The list of corrections and its order, against a plain sheet under generated edits.
 - The forecast's holds and routes, the advised gap and the fewest setters, against a plain model that goes a second at a time, on generated lines.
-- That a rehearsal follows the forecast, and that Play completes one after generated beats, ticks and sends.
+- That a rehearsal follows the forecast, and that Play completes one after generated beats, ticks, sends and presses of All done.
+- That All done leaves a changeover, and a rehearsal's crew, just as ticking the station's boxes one by one would, on generated lines. When its button shows or is dimmed is tested against the plain model of the belt.
 - By examples: tidying what's typed, all wording, the report's headline, times and download, the order of tied stations, saving, use by keyboard, which model the next changeover starts from, and the rest of what the page draws.
 
 ## Where the brief was silent
@@ -141,6 +143,7 @@ The limits on the gap, on setters and on seconds, and that a name isn't blank, a
 - The fewest setters are judged by the total of held beats, wherever they fall.
 - Setters is hidden while there's nothing to change, as the gap is. An import leaves it alone.
 - In a rehearsal, a setter who's sent elsewhere starts there at once. The change that they left takes its whole time again.
+- Where an old unit or a missing setter rules out a station's changes, All done ticks the fetching rather than nothing. It never sends a setter.
 - The box before Start also clears on a reload, on leaving Line, and after a rehearsal.
 - If another tab changes the number of stations while the question about replacing them is up, it's asked again.
 - If a tab has missed another's save of a changeover, its next press on Line isn't recorded, and nor is a Start if it has missed a change to the setups. It catches up, and says so.
@@ -148,7 +151,7 @@ The limits on the gap, on setters and on seconds, and that a name isn't blank, a
 
 ## The code
 
-site/src/rules has plain types and functions, site/src/state has what's stored, and site/src/views draws it. A changeover is saved as a journal of beats, ticks and sends, and is rebuilt by putting those through the proved rules again. The setters' places follow from those, and aren't saved.
+site/src/rules has plain types and functions, site/src/state has what's stored, and site/src/views draws it. A changeover is saved as a journal of beats, ticks, sends and presses of All done, and is rebuilt by putting those through the proved rules again. The setters' places follow from those, and aren't saved.
 
 The page uses Stet's look, data_table, sortable, undo, uploads, icons, dialog, toasts, tabs, menus, tooltips and shortcuts. It leaves out these parts:
 
