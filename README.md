@@ -71,48 +71,72 @@ On Line, a station's card has **All done** while the station has a step left. On
 
 ### Proved
 
-These hold for every line, gap and number of setters, and every order of beats, ticks, sends and presses of All done. The claims are in site/src/rules, apart from the last two.
+These hold for every line, gap and number of setters, and every order of beats, ticks, sends and presses of All done. The claims are in site/src/rules, apart from the two in site/src/app.stet.
 
-| Rule | File |
+| The plan | File |
 |-|-|
-| Each item whose value differs between the models gives one change at its station, and nothing else gives any. | plan.stet |
-| Each change has one step that needs the station empty. It also has one to fetch early if it brings a new fixture or part, and not otherwise. | plan.stet |
-| No change is ticked off at a station before the last old unit has left it. That goes for parts and settings as well as fixtures. | changeover.stet |
-| No new unit is in a station that has a step left to do, and no changeover is complete with a step left. | changeover.stet |
-| No new fixture or part is fitted before it's fetched. | changeover.stet |
-| The rules don't jam the line. What's needed can always be fetched, and then fitted once its station is empty and has a crew or a setter. Until the changeover is complete, a beat moves the line unless the station in front of the first new unit has a step left. | changeover.stet |
-| However setters are sent, there's a step that can be ticked whenever the line would be held. | changeover.stet |
-| On the line, each setter has one place at most, no station has two, and none waits while a setter is free. | setters.stet |
-| No setter is at a station that has a unit in it. With setters, no change is ticked without one, and just the empty stations that have a change left have one or are waiting. No beat, tick or untick takes a setter off unfinished work. | changeover.stet |
-| With setters, each station that has changes is on one route, once, for as long as its changes take. No setter is at two stations at once, or at one that has a unit in it, given the holds that are forecast. That work begins as soon as it can, by the lowest-numbered free setter, and that no hold is longer than it need be, are only tested. | forecast.stet |
-| All done finishes an empty station that has a crew or a setter, and at any other it ticks just the fetching. It never ticks another station's step, unticks anything or calls a beat. | changeover.stet |
-| The reason that's given for a locked step, or for All done leaving the changes, is true. | changeover.stet |
-| A station counts as ready just when it's empty and has no step left. | changeover.stet |
-| Units keep their exact order. A move takes each one place forward, none overtakes another or crosses the gap, and the gap keeps its width. | belt.stet |
-| A saved changeover is rebuilt with its own plan, gap and number of setters. Only a beat moves the line, and a tick or an untick changes only its own step. Each is recorded if the rules allow it, as is a press of All done that has a step to tick, and otherwise changes nothing. | journal.stet |
-| The lowest-numbered free setter goes to the earliest waiting station. Any setter can be sent to a waiting station and to no other, and a send moves just that setter. | journal.stet |
-| Undo takes back exactly the last beat, tick, untick, send or whole press of All done that was recorded, which puts the setters back too. | journal.stet |
-| Beats, ticks, sends, All done and Undo leave the open changeover's plan and the closed changeovers alone. Starting again never replaces one that's open. Closing keeps the last ten that had a beat. | logbook.stet |
-| The last complete changeover is found among those that are kept, and so are just the changes that abandoned ones have made since, with the values that their plans had. Their order is only tested. | leftovers.stet |
-| The line is in doubt just when there's such a change, or the last complete changeover's model isn't the one to change from. Finding that model in the setups is only tested. | leftovers.stet |
-| No changeover starts while the line is in doubt, unless that same doubt has been confirmed. Otherwise, if none is open, one starts with the plan that the setups give. That the box confirms it, and when the box clears, are only tested. | logbook.stet |
-| If no correction is found, the plan has every change that the setups call for, and no other. The comparison names just the items whose changes differ, each with its new value. Passing that list on, finding the two models, and which names count as the same are only tested. | corrections.stet |
-| The report charges each held beat to the station that wasn't ready, and ranks the worst station first. The stations' holds add up to its total. | report.stet |
-| The report's counts of beats and of lost units, each station's beats in the timeline, and the steps that the line waited for, with the beats that each was open, are those of the journal. | report.stet |
-| The report has just the beats that left each station waiting. Listing those stations, the timeline's marks and the download's column are only tested. | report.stet |
-| `floor.save`, which saves the logbook, is never called during a rehearsal. For Start and Close, which a rehearsal doesn't offer, that's checked on every call. That nothing else saves the logbook is only tested. | app.stet |
-| `Setups.replace_with`, which replaces all the setups, is called only after a question has been answered yes. What the question says is only tested. | app.stet |
+| Each item whose value differs between the models gives one change at its station. Nothing else gives a change. | plan.stet |
+| Each change has one step that needs the station empty. It has a second, to fetch early, just when it brings a new fixture or part. | plan.stet |
+| The setters' routes cover each station that has changes once, for as long as its changes take. They never put a setter at two stations at once, or at one that's forecast to have a unit in it. The rest of the forecast is only tested, including the holds that it shows. | forecast.stet |
 
-Three definitions say what those words mean, and are worth reading against the brief: `Plan.calls_for` in plan.stet has which steps there are, `last_old_place` and `first_new_place` in belt.stet have where the units are, and rulebook.stet has what each beat, tick, send and All done does. The page never runs them, and they call none of its code.
+| The line | File |
+|-|-|
+| Units keep their exact order. A move takes each one place forward, and the gap keeps its width. | belt.stet |
+| No fixture, part or setting is ticked as changed before the last old unit has left its station. | changeover.stet |
+| No new unit enters a station that has a step left, and no changeover is complete with a step left. | changeover.stet |
+| No new fixture or part is ticked as fitted before it's ticked as fetched. | changeover.stet |
+| A station is ready just when it's empty and has no step left. | changeover.stet |
+| Until the changeover is complete, a beat moves the line unless the station in front of the first new unit has a step left. | changeover.stet |
+| The rules never jam the line. Anything can be fetched, and then fitted once its station is empty and has a crew or a setter. While the line is held there's always a step that can be ticked, however setters were sent. | changeover.stet |
+| All done finishes an empty station that has a crew or a setter. At any other, it ticks just the fetching. It never ticks another station's step, unticks anything or calls a beat. | changeover.stet |
+| The reason that's given for a locked step, or for All done leaving the changes, is true. | changeover.stet |
+| Only a beat moves the line, and a tick or an untick changes no other step. A press is recorded if the rules allow it, and otherwise changes nothing. | journal.stet |
+| Undo takes back exactly the last beat, tick, untick, send or whole press of All done, and puts the setters back too. | journal.stet |
+
+| Setters on the line, if a number is given | File |
+|-|-|
+| No setter is at two stations, no station has two setters, and no station waits while a setter is free. | setters.stet |
+| A station has a setter, or waits for one, just when it's empty and has a change left. No change is ticked without a setter. | changeover.stet |
+| Only a send or an Undo takes a setter off unfinished work. | changeover.stet |
+| The lowest-numbered free setter goes to the earliest waiting station. | journal.stet |
+| Any setter can be sent to a waiting station, and to no other. A send moves just that setter. | journal.stet |
+
+| Warnings | File |
+|-|-|
+| The line is in doubt just when the last complete changeover was to a model other than the one to change from, or an abandoned one has since changed a station. Only the ten that are kept count. | leftovers.stet |
+| The warning has just the changes that those abandoned changeovers made, with the values that their plans had. Their order is only tested. | leftovers.stet |
+| No changeover starts while the line is in doubt, unless that same doubt has been confirmed. The box that confirms it, and when that clears, are only tested. | logbook.stet |
+| If no correction is found after Start, the plan has every change that the setups call for, and no other. Seconds and order aren't compared. The items and values that the warning lists are only tested. | corrections.stet |
+
+| The report | File |
+|-|-|
+| Each held beat is charged to the station that wasn't ready, and the worst station is ranked first. The stations' holds add up to the total. | report.stet |
+| The counts of beats and lost units, and each station's beats in the timeline, match what was recorded. So do the steps that the line waited for, and how long it waited for each. | report.stet |
+| The beats that left each station waiting for a setter match what was recorded. The list, the timeline's marks and the download's column that show them are only tested. | report.stet |
+
+| Keeping work | File |
+|-|-|
+| Start takes its plan from the setups, and never replaces an open changeover. | logbook.stet |
+| A changeover is rebuilt from its own plan, gap, number of setters and recorded presses. Saving those in the browser, and reading them back, are only tested. | journal.stet |
+| Beats, ticks, sends, All done and Undo never alter the open changeover's plan, or a closed changeover. Closing keeps the last ten that had a beat. | logbook.stet |
+| The code that saves changeovers is never called during a rehearsal. For Start and Close, which a rehearsal doesn't offer, that's checked on every call. That nothing else saves them is only tested. | app.stet |
+| The code that puts another line in place of the setups is called only after a question has been answered yes. What the question says, and that nothing else replaces them, are only tested. | app.stet |
+
+The claims rest on three definitions, which are worth reading against SPEC.md. The page never runs them, and they call none of its code.
+
+- `Plan.calls_for`, in plan.stet, says which steps there are.
+- `last_old_place` and `first_new_place`, in belt.stet, say where the units are.
+- rulebook.stet says what each beat, tick, send and All done does.
 
 ### Where the proofs stop
 
-- They begin at the setups or the journal that a function is given, and end at the value that it returns. Apart from the two in app.stet, no claim covers site/src/state or site/src/views: that a button sends the right entry, that Start passes on the setups, gap, setters and tick on screen, or that the page draws what it's given.
+- They cover the rules, and not the screens. Apart from the two claims in app.stet, nothing proves that a button or field does the right thing, that Start uses what's on screen, or that the page draws the right answer. REVIEWS.md has the bugs that were found there.
+- Both warnings have to find an earlier plan's models in today's setups, and tell which names are the same. That's only tested.
 - A changeover's claims are about its own plan. They don't say that the line began set up for the outgoing model, or that anyone acts on a correction.
 - The claims in app.stet assume Stet's experimental model of a page's state.
 - They're about calls that return. Only `Belt.slot` is also proved never to panic.
-- A journal that's been edited by hand can have entries that the rules refuse. Those do nothing, and so does the Undo that removes one.
-- The page knows only what's been ticked, and can't tell whether the work was really done.
+- A saved changeover that's been edited by hand can have presses that the rules refuse. Those do nothing, and so does the Undo that removes one.
+- The page knows only the beats that were called and the steps that were ticked. It can't tell where the units really are, or whether the work was really done.
 
 ### Checked as the page runs
 
