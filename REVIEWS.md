@@ -48,3 +48,43 @@ Each of these was seen. README.md names or implies all but the last two, and the
 6. **Remove station doesn't ask,** and after a reload Undo can't bring it back.
 7. **A file that's cut short is imported.** A last row of `Drum,Fixture,Tub cradle,180,TC-52`, with no cell for the second model, gives "Remove Tub cradle". Should a row with too few cells be refused?
 8. **Values that look the same can make a step.** `5 µm` with a micro sign and `5 μm` with a Greek mu give "5 µm → 5 μm". So does `PN-5` with two kinds of hyphen.
+
+## 2027-01-08, a second review, of commit a2179dc
+
+Two more bugs were found. Neither breaks a proved rule. The code hasn't changed since the review above, so its findings stand.
+
+### What was tried
+
+All of it was on the built page, in Chromium, and where the first review didn't look.
+
+- The forecast on 80 random lines, with ties and changes of 0 seconds, against a model written for this review. The holds, chart, advised gap, routes and fewest setters always agreed. So did the beats and downloaded holds of 42 rehearsals.
+- Killing the browser just after a press, which lost nothing. Back, a frozen tab, two tabs in the same field, and a rehearsal beside another tab's real changeover.
+- Printing Plan and Report to A4 PDFs, and Plan with 60 stations, with 45 changes at one station, and in dark mode. Nothing was cut off on the pages that were looked at.
+- Exporting and importing 2,013 items with names and values made of quotes, signs and separators. All came back the same.
+- Reordering stations by mouse and keyboard, with an Undo in mid-move. Numbers in German, French and Arabic browsers. Where the focus goes when a beat moves its card.
+- Emulated phones from 320 px wide, with double taps and a menu of 20 setters.
+
+A screen reader, a real phone and a spreadsheet program weren't tried. One lead needs the last: Export CSV guards `007` and `1/2` with an apostrophe, but not codes such as `MAR12` and `SEP-21`, which a spreadsheet may save back as dates.
+
+### Bugs
+
+**1. After leaving the page and coming Back, a slip that's put right stays saved.** This is the first review's unconfirmed lead, and it needs no phone.
+
+- **Input.** On the sample's Setups, open Drum. In Bolt torque for Cascade 9 kg, type a 3 in front of `30 Nm`. With the cursor still there, go to another site in the same tab, and press Back. Delete the extra 3, and press Enter. Go to Line, Start, and open Plan.
+- **Right answer.** "Set Bolt torque, 24 Nm → 30 Nm", since 30 Nm is what was entered last, and what the field showed after Enter.
+- **What it did.** "Set Bolt torque, 24 Nm → 330 Nm", with no warning. Likewise, clearing Cascade's Side panels, leaving, and typing `600 mm graphite` back gives "Clear out Side panels". Empty slots, changed from 2 to 5 and back in this way, shows 2 and starts a gap of 5. Typing a different value after Back is saved properly.
+
+**2. Until a complete changeover is closed, Plan doesn't warn that the line builds another model.**
+
+- **Input.** Start the sample, and complete it. Press See the report, the main button, which leaves it open. The report says Complete. On Setups, choose Brook 7 kg Eco to change to, and open Plan.
+- **Right answer.** The warning that the last complete changeover left the line building Cascade 9 kg. README.md says that Plan warns "if the last complete changeover was to another model", and the same plan does get that warning once the changeover is closed.
+- **What it did.** It showed Brook 7 kg → Brook 7 kg Eco, with 3 changes, ready to print. Its only notice says "This one is for next time", also after a reload. Next time really needs 17 changes, from Cascade 9 kg, so a crew that fetches by this sheet is missing most of them. Closing the changeover puts Plan right, so it's the sheet that's wrong, and not the next Start. The same notice shows while a changeover is still under way.
+
+### For the owner to decide
+
+Each of these was seen, and none is ruled out.
+
+1. **Typing "Not used" makes a step to fit it.** Those are the page's own words for a blank. Entered for Cascade's Hinge shim, they give "Fetch Hinge shim" and "Swap Hinge shim, HS-2 → Not used", in place of "Remove Hinge shim".
+2. **Two clicks can reorder the line.** Click the dots beside Drum without dragging, and then click Door to edit it. Drum moves to after Door. The only sign that a move had begun is a shadow, and the first review's third question shows that an open changeover wouldn't warn.
+3. **In high-contrast mode, the report's timeline is blank.** With forced colors emulated, it has only names and beat numbers. Plan's chart loses all but the chosen bar, whose figures are white on pale gray.
+4. **The N key calls no beat on a Russian keyboard layout.** The button still works.
