@@ -1,6 +1,6 @@
 // A field saves when it's left, and a lot can happen before that.
 import test_tabs { BrowserTab, css, role }
-import ./helpers { enter, import_csv, open_screen }
+import ./helpers { enter, import_csv, open_screen, planned_changes }
 
 with test_tabs
 
@@ -111,4 +111,43 @@ test "a field that was left with the focus doesn't bring back its old text over 
   expect other.value(field) == "40"
   tab.reload()
   expect other.value(field) == "40" and tab.value(field) == "40"
+}
+
+fn look_away(tab: BrowserTab) {
+  tab.hide()
+  tab.show()
+}
+
+test "a slip that's put right after the page was hidden doesn't stay saved" {
+  tab = open_fields(["Setups", "Edit Drum"])
+  tab.type("Bolt torque for Cascade 9 kg", "330 Nm")
+  look_away(tab)
+  enter(tab, "Bolt torque for Cascade 9 kg", "30 Nm")
+  expect planned_changes(open_screen("Plan")).has("Set Bolt torque 24 Nm → 30 Nm")
+  tab.reload()
+  expect planned_changes(tab).has("Set Bolt torque 24 Nm → 30 Nm")
+}
+
+test "a value that's cleared, and typed back after the page was hidden, isn't cleared out" {
+  tab = open_screen("Setups")
+  tab.type("Side panels for Cascade 9 kg", "")
+  look_away(tab)
+  tab.type("Side panels for Cascade 9 kg", "600 mm graphite")
+  expect planned_changes(tab).filter(step => step.contains("Side panels"))
+    == ["Swap Side panels 540 mm white → 600 mm graphite"]
+}
+
+test "Start takes the gap that was typed last" {
+  is_put_back = each(true, false)
+  tab = open_screen("Plan")
+  tab.type("Empty slots", "5")
+  if is_put_back {
+    look_away(tab)
+    enter(tab, "Empty slots", "2")
+  } else {
+    tab.reload()
+  }
+
+  for button in ["Line", "Start changeover"] { tab.click(button) }
+  expect tab.is_visible(if is_put_back { "Gap of 2" } else { "Gap of 5" })
 }
