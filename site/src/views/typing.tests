@@ -151,3 +151,33 @@ test "Start takes the gap that was typed last" {
   for button in ["Line", "Start changeover"] { tab.click(button) }
   expect tab.is_visible(if is_put_back { "Gap of 2" } else { "Gap of 5" })
 }
+
+// Each list has what's typed in one visit to a field, with the page hidden in between. 0 is the
+// text that the visit began with, and the other numbers are other texts.
+const visits: List<List<Int>> = [[0], [1], [1, 0], [1, 1], [1, 2], [1, 2, 0], [1, 0, 1]]
+
+test "after Enter or leaving it, every field shows and has saved what was typed last" {
+  set_time_limit(240s)
+  buttons = ways_to_fields[each(0..ways_to_fields.size)]
+  key = each("enter", "tab")
+  tab = open_screen("Setups")
+  import_csv(tab, "Station,Kind,Item,Seconds,A,B\nDrum,Part,Bolt,5,M6,M8")
+  for button in buttons { tab.click(button) }
+  witness = open_fields(buttons)
+  for at, label in self_saving_fields(tab) {
+    // A name's label changes with the name.
+    field = css("#{tab.attribute(role(:field, label), "id") else panic("{label} has no id")}")
+    for visit in visits {
+      first = tab.value(field)
+      texts = [first] + List.filled_by(3, n => "{3 * at + n + 1}").filter(text => text != first)
+      for count, pick in visit {
+        if count > 0 { look_away(tab) }
+        tab.type(field, texts[pick])
+      }
+
+      tab.press(key)
+      last = texts[visit[visit.size - 1]]
+      expect (tab.value(field), witness.value(field)) == (last, last)
+    }
+  }
+}
