@@ -42,6 +42,7 @@ On Line, a station's card has **All done** while the station has a step left. On
 
 ## Keeping a wrong setup off the line
 
+- **A field saves what it shows** at Enter, when it's left, and when the page is hidden or left. Closing the list of models by Escape counts as leaving its field.
 - **A new item** gives every model that's off screen the value entered for the model to change from, even a blank. If there are such models, the form says so.
 - **An import** keeps every station and item in the file's order, or changes nothing. A file in which a station comes back after another is refused, naming that row and the station. Blank rows don't separate a station's rows.
 - **Replacing all the setups** asks first, and says how many stations will be replaced. That goes for Import CSV, Start an empty line and Load the sample line. A file that's refused asks nothing.
@@ -147,7 +148,7 @@ The limits on the gap, on setters and on seconds, and that a name isn't blank, a
 - The Line and Report screens, against a plain model of the belt, through whole changeovers with two tabs, reloads and Undo, with and without setters and All done. The tabs take turns, or one misses the other's save.
 - Editing, against a plain sheet, which includes what a new item gives the models that are off screen.
 - CSV, by reading back generated setups, and that an import keeps a generated file's order or refuses it.
-- That each field outside a form keeps its text when the page is left, and never saves it for another model, item or station.
+- That each field outside a form keeps its text when the page is left, has saved what it shows after Enter or Tab however often the page was hidden, and never saves it for another model, item or station.
 - When the warning about earlier changeovers shows, including the match of their models to the setups, and that Start then waits for the box.
 - The list of corrections and its order, against a plain sheet under generated edits.
 - The forecast's holds and routes, the advised gap and the fewest setters, against a plain model that goes a second at a time, on generated lines.

@@ -20,7 +20,7 @@ claim before floor.save(_) { floor.rehearsal is none }
 claim before Setups.replace_with(_, _) { dialog.confirm returned true }
 
 // A field saves on `change`, which a browser doesn't send if the page goes while it has the focus.
-// So this sends it, for which each such field needs an id.
+// So this sends it, for which each SavingField has an id.
 task save_typing {
   loop {
     await Window.wait_for(["pagehide", "visibilitychange"])

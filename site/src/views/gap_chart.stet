@@ -6,6 +6,7 @@ import ../rules/plan { Plan }
 import ../rules/setters { most_setters }
 import ../rules/wording
 import ../state/planner
+import ./saving_field { SavingField }
 
 const gaps_shown = 8
 
@@ -47,27 +48,30 @@ pub view GapChart(work: Plan, pacing: Pacing) {
       <div class="fields">
         <label>
           "Empty slots"
-          <input
+          <SavingField
             id="gap"
             inputmode="numeric"
+            saved="{pacing.gap}"
             value={pacing.gap}
             on.change={planner.set_gap(value)}
           />
         </label>
         <label>
           "Seconds per beat"
-          <input
+          <SavingField
             id="beat-seconds"
             inputmode="numeric"
+            saved="{pacing.beat_seconds}"
             value={pacing.beat_seconds}
             on.change={planner.set_beat_seconds(value)}
           />
         </label>
         <label>
           "Setters"
-          <input
+          <SavingField
             id="setters"
             inputmode="numeric"
+            saved={pacing.setters.map(n => "{n}") else ""}
             value={pacing.setters}
             on.change={planner.set_setters(value)}
           />

@@ -1,8 +1,9 @@
 import widgets/toasts
 import ../rules/setups { Name, is_same_name, name_from }
+import ./saving_field { SavingField }
 
 // Renames something as soon as the person leaves the field. A blank name is turned down.
-pub view NameField(name: Text, on.rename: Name, ...input) {
+pub view NameField(id: HtmlName, name: Text, on.rename: Name, ...input) {
   fn rename(typed: Str) {
     if name_from(typed) is some(new_name) {
       on.rename(new_name)
@@ -11,7 +12,7 @@ pub view NameField(name: Text, on.rename: Name, ...input) {
     }
   }
 
-  <input autocomplete="off" value={name} on.change={rename(value)} .../>
+  <SavingField id={id} saved={name} value={name} on.change={rename(value)} .../>
 }
 
 // Adds something that needs only a name, which mustn't be one of those that are `taken`.

@@ -6,6 +6,7 @@ import ../rules/plan
 import ../rules/setups { Item, Kind, Model, Station, WorkSeconds, name_from }
 import ../state/planner
 import ./name_field { NameField }
+import ./saving_field { SavingField }
 import ./tables { all_rows }
 
 pub view StationEditor(station: Station) {
@@ -77,11 +78,12 @@ view Cell(item: Item, field: Str) {
     </select>
     "outgoing" => <ValueField item={item} model={planner.line.outgoing}/>
     "incoming" => <ValueField item={item} model={planner.line.incoming}/>
-    "seconds" => <input
+    "seconds" => <SavingField
       id="seconds-{item.id}"
       class="cell"
       aria-label="Seconds to change {item.name}"
       inputmode="numeric"
+      saved="{item.seconds}"
       value={item.seconds}
       on.change={planner.change_item(item.id, it => it.seconds = value)}
     />
@@ -98,14 +100,14 @@ view Cell(item: Item, field: Str) {
 
 // The field starts over for another model, so that a half-typed value can't change columns.
 view ValueField(item: Item, model: Model) {
-  <input
+  <SavingField
     key={model.id}
     id="value-{item.id}-{model.id}"
     class="cell"
     class.differs={plan.change_of(item, planner.line.outgoing, planner.line.incoming) is not none}
     aria-label="{item.name} for {model.name}"
     placeholder="Not used"
-    autocomplete="off"
+    saved={item.value(model)}
     value={item.value(model)}
     on.change={planner.change_item(item.id, it => it.set_value(model, value))}
   />

@@ -164,9 +164,11 @@ test "after Enter or leaving it, every field shows and has saved what was typed 
   import_csv(tab, "Station,Kind,Item,Seconds,A,B\nDrum,Part,Bolt,5,M6,M8")
   for button in buttons { tab.click(button) }
   witness = open_fields(buttons)
-  for at, label in self_saving_fields(tab) {
-    // A name's label changes with the name.
-    field = css("#{tab.attribute(role(:field, label), "id") else panic("{label} has no id")}")
+
+  // Labels change with the names, and ids don't.
+  ids = self_saving_fields(tab).map(label => tab.attribute(role(:field, label), "id"))
+  for at, id in ids {
+    field = css("#{id else panic("a field has no id")}")
     for visit in visits {
       first = tab.value(field)
       texts = [first] + List.filled_by(3, n => "{3 * at + n + 1}").filter(text => text != first)
@@ -180,4 +182,31 @@ test "after Enter or leaving it, every field shows and has saved what was typed 
       expect (tab.value(field), witness.value(field)) == (last, last)
     }
   }
+}
+
+test "passing through a field saves nothing, so it can't erase what the tab has missed" {
+  set_time_limit(120s)
+  tab = open_fields(ways_to_fields[each(0..ways_to_fields.size)])
+  tab.store(:unsent, "draft", "[written by a later version", is_heard: false)
+  expect self_saving_fields(tab).size >= 2
+  tab.press("enter")
+  expect tab.stored(:unsent, "draft") == "[written by a later version"
+}
+
+test "a name that's turned down is turned down once" {
+  tab = open_screen("Setups")
+  tab.type("Station name", each("", "Door"))
+  for key in ["enter", "tab"] { tab.press(key) }
+  expect tab.count(css(".toast")) == 1 and tab.value("Station name") == "Cabinet"
+}
+
+test "closing the list of models by Escape leaves the field, and so saves it" {
+  name = each("Cascade 9 kg", "Cascade")
+  tab = open_fields(["Setups", "Add or rename models"])
+  tab.type("Name of model Cascade 9 kg", "Slip")
+  look_away(tab)
+  tab.type("Name of model Slip", name)
+  tab.press("escape")
+  tab.click("Plan")
+  expect tab.texts(css("h1")) == ["Plan for Brook 7 kg → {name}"]
 }
