@@ -1,6 +1,6 @@
 // A tab that's been frozen can miss what another has saved, and go on showing what it had.
 import test_tabs { css, open_tab }
-import ./helpers { import_csv, open_screen, start, tally }
+import ./helpers { enter, import_csv, open_screen, start, tally }
 
 with test_tabs
 
@@ -70,4 +70,14 @@ test "a new item's values go by the models that the form showed" {
   tab.store(:unsent, "draft", elsewhere.stored(:unsent, "draft"), is_heard: false)
   tab.click("Add item")
   expect tab.value("Guard for Brook 7 kg Eco") == "G-1"
+}
+
+test "coming back to a field doesn't put its old value over another tab's" {
+  tab = open_screen("Setups")
+  enter(tab, "Clinch force for Cascade 9 kg", "35 kN")
+  saved = tab.stored(:unsent, "draft") else panic("it wasn't saved")
+  tab.hide()
+  tab.store(:unsent, "draft", saved.replace("35 kN", "41 kN"), is_heard: false)
+  tab.show()
+  expect open_screen("Setups").value("Clinch force for Cascade 9 kg") == "41 kN"
 }
