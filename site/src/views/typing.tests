@@ -193,6 +193,29 @@ test "passing through a field saves nothing, so it can't erase what the tab has 
   expect tab.stored(:unsent, "draft") == "[written by a later version"
 }
 
+test "no field that only has the focus overwrites a save that the tab has missed" {
+  set_time_limit(120s)
+  buttons = ways_to_fields[each(0..ways_to_fields.size)]
+  tab = open_screen("Setups")
+  import_csv(tab, "Station,Kind,Item,Seconds,A,B\nDrum,Part,Bolt,5,M6,M8")
+  for button in buttons { tab.click(button) }
+  shown = tab.stored(:unsent, "draft")
+  for label in self_saving_fields(tab) {
+    enter(tab, label, "17")
+    unseen = tab.stored(:unsent, "draft")
+    for key in ["enter", "tab"] {
+      tab.store(:unsent, "draft", shown)
+      tab.focus(role(:field, label))
+      tab.store(:unsent, "draft", unseen, is_heard: false)
+      look_away(tab)
+      tab.press(key)
+      expect tab.stored(:unsent, "draft") == unseen
+    }
+
+    tab.store(:unsent, "draft", shown)
+  }
+}
+
 test "a name that's turned down is turned down once" {
   tab = open_screen("Setups")
   tab.type("Station name", each("", "Door"))
