@@ -148,7 +148,7 @@ The limits on the gap, on setters and on seconds, and that a name isn't blank, a
 - The Line and Report screens, against a plain model of the belt, through whole changeovers with two tabs, reloads and Undo, with and without setters and All done. The tabs take turns, or one misses the other's save.
 - Editing, against a plain sheet, which includes what a new item gives the models that are off screen.
 - CSV, by reading back generated setups, and that an import keeps a generated file's order or refuses it.
-- That each field outside a form keeps its text when the page is left, has saved what it shows after Enter or Tab however often the page was hidden, and never saves it for another model, item or station.
+- That each field outside a form keeps its text when the page is left, has saved what it shows after Enter or Tab however often the page was hidden, and never saves it for another model, item or station. One that only has the focus never overwrites another tab's save.
 - When the warning about earlier changeovers shows, including the match of their models to the setups, and that Start then waits for the box.
 - The list of corrections and its order, against a plain sheet under generated edits.
 - The forecast's holds and routes, the advised gap and the fewest setters, against a plain model that goes a second at a time, on generated lines.

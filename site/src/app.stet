@@ -24,6 +24,9 @@ claim before Setups.replace_with(_, _) { dialog.confirm returned true }
 task save_typing {
   loop {
     await Window.wait_for(["pagehide", "visibilitychange"])
+
+    // A page that's come Back to may still show a value that another tab has since replaced.
+    planner.catch_up()
     for (id, has_focus) in Window.find("input[id]", "id") {
       if has_focus { Window.report_change(id) }
     }
