@@ -68,3 +68,11 @@ pub fn import_csv(tab: BrowserTab, contents: [u8]) {
   choose_csv(tab, contents)
   tab.click("Replace them")
 }
+
+// Takes the open changeover to its end with no held beat, and leaves it open.
+pub fn complete(tab: BrowserTab) {
+  all_done = css(".blocking header button")
+  while not tab.is_visible("Close changeover") {
+    if tab.is_visible(all_done) { tab.click(all_done) } else { tab.press("n") }
+  }
+}
