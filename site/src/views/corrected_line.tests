@@ -1,6 +1,6 @@
 // A changeover that's finished by its old steps leaves the line unlike the corrected setups.
 import test_tabs { BrowserTab, css }
-import ./helpers { complete, enter, planned_changes, start }
+import ./helpers { complete, enter, import_csv, open_screen, planned_changes, start }
 
 with test_tabs
 
@@ -72,4 +72,66 @@ test "a correction that's taken back before Close, or made after it, raises no d
   expect_named(tab, [])
   set_nest(tab, "PN-540")
   expect_named(tab, [])
+}
+
+fn import_rows(tab: BrowserTab, models: Str, rows: [Text]) {
+  tab.click("Setups")
+  import_csv(tab, "Station,Kind,Item,Seconds,{models}\n{rows.join("\n")}")
+  tab.click("Line")
+}
+
+const planned: List<Text> = ["Drum,Setting,Torque,5,1,2", "Door,Part,Trim,5,x,y"]
+
+fn start_planned() -> BrowserTab {
+  tab = open_screen("Line")
+  import_rows(tab, "A,B", planned)
+  tab.click("Start changeover")
+  tab
+}
+
+// The first two call for the plan's changes, and the rest don't.
+const edited: List<List<Text>> = [
+  planned,
+  ["Door,Part,Trim,9,x,y", "Drum,Setting,Torque,5,1,2", "Drum,Part,Bolt,5,M6,M6"],
+  ["Door,Part,Trim,5,z,y", "Drum,Setting,Torque,5,1,3"],
+  ["Drum,Setting,Torque,5,2,2", "Drum,Part,Bolt,5,,M6"],
+  ["Tub,Setting,Torque,5,1,2", "Door,Fixture,Trim,5,x,y"],
+]
+
+fn items_listed(tab: BrowserTab) -> List<Text> {
+  tab.texts(css(".alert li")).map(line => "{line.cut(':').0}")
+}
+
+test "the next Start waits for just what Line listed as a complete changeover was closed" {
+  set_time_limit(120s)
+  at = each(0..edited.size)
+  is_completed = each(true, false)
+  tab = start_planned()
+  if is_completed { complete(tab) } else { tab.press("n") }
+  import_rows(tab, "A,B", edited[at])
+  listed = items_listed(tab)
+  expect listed.is_empty() == (at < 2)
+  ending: List<Text> = if is_completed { ["Close changeover"] } else { ["Abandon", "Abandon it"] }
+  for button in ending { tab.click(button) }
+
+  // Whatever the setups say now has no part in it.
+  import_rows(tab, "B,A", edited[(at + 3) % edited.size])
+  expect_named(tab, if is_completed { listed } else { [] })
+}
+
+test "a tab that's missed a correction, or its taking back, can't close by what it shows" {
+  set_time_limit(120s)
+  is_corrected = each(true, false)
+  tab = start_planned()
+  complete(tab)
+  before = tab.stored(:unsent, "draft") else panic("it wasn't saved")
+  after = before.replace("\"y\"", "\"z\"")
+  tab.store(:unsent, "draft", if is_corrected { before } else { after })
+  tab.store(:unsent, "draft", if is_corrected { after } else { before }, is_heard: false)
+  tab.click("Close changeover")
+  expect tab.has_text(css(".toast"), "Another tab") and tab.is_visible("Close changeover")
+  listed = items_listed(tab)
+  expect listed.size == if is_corrected { 1 } else { 0 }
+  tab.click("Close changeover")
+  expect_named(tab, listed)
 }
