@@ -46,10 +46,12 @@ On Line, a station's card has **All done** while the station has a step left. On
 - **A new item** gives every model that's off screen the value entered for the model to change from, even a blank. If there are such models, the form says so.
 - **An import** keeps every station and item in the file's order, or changes nothing. A file in which a station comes back after another is refused, naming that row and the station. Blank rows don't separate a station's rows.
 - **Replacing all the setups** asks first, and says how many stations will be replaced. That goes for Import CSV, Start an empty line and Load the sample line. A file that's refused asks nothing.
-- **A doubtful line is confirmed before Start.** A plan takes it that every station is set up for the model to change from. Plan and Line warn if the last complete changeover was to another model, or if abandoned ones have since changed a station.
-  - The warning lists those changes as their own plans had them, with the oldest changeover first and each in the line's order. It leaves out what was only fetched, and adds no steps to the plan.
+- **A doubtful line is confirmed before Start.** A plan takes it that every station is set up for the model to change from. Plan and Line warn if the last complete changeover was to another model, if Line was listing corrections when it was closed, or if abandoned ones have since changed a station. The reasons show together.
+  - The warning names the corrected stations and items in the order that Line had, without values. That lasts while it's the last complete changeover kept, and later edits neither raise nor clear it.
+  - It lists the abandoned changes as their own plans had them, with the oldest changeover first and each in the line's order. It leaves out what was only fetched.
+  - It adds no steps to the plan.
   - A changeover can't be started until the supervisor ticks the box on Line, though a rehearsal can. The tick is for that model, that warning and that Start alone.
-- **A correction after Start is shown on Line.** The changeover keeps its plan, and beats go on. But while the setups for its own two models call for other changes, Line warns until it's closed.
+- **A correction after Start is shown on Line.** The changeover keeps its plan, and beats go on. But while the setups for its own two models call for other changes, Line warns until it's closed. If it's complete by then, the line is in doubt.
   - The warning names each such station and item, with the value that the new model now needs, or "Not used". If either model is gone from the setups, it says that instead.
   - Seconds, order, the gap, a model's new name and which models are chosen on Setups don't raise it.
 
@@ -65,7 +67,7 @@ On Line, a station's card has **All done** while the station has a step left. On
 - One person uses a browser at a time. Its storage has no lock, so of two presses in different tabs within about 5 ms, one can be lost.
 - An open changeover's stations and items are matched to the setups by name, so renaming one that has a change raises the warning about a correction. It then lists the new name with its value, and the old one as "Not used". A change of case or spacing isn't a new name.
 - A value that's the same for both models, and is corrected for both, calls for no change and raises no warning.
-- An earlier version of the page can't read changeovers once one has a press of All done. One from before setters also drops their number, and can't read a send. So reload every open tab after this update.
+- An earlier version of the page drops the corrections that closed changeovers keep, and one that it closed has none. An older one can't read changeovers once one has a press of All done. One from before setters also drops their number, and can't read a send. So reload every open tab after this update.
 - A changeover that an earlier version started finds its old model by name, so renaming that model makes Line say that it's gone.
 
 ## Its rules
@@ -104,7 +106,7 @@ These hold for every line, gap and number of setters, and every order of beats, 
 
 | Warnings | File |
 |-|-|
-| The line is in doubt just when the last complete changeover was to a model other than the one to change from, or an abandoned one has since changed a station. Only the ten that are kept count. | leftovers.stet |
+| The line is in doubt just when the last complete changeover was to a model other than the one to change from or was closed with corrections, or an abandoned one has since changed a station. Only the ten that are kept count. | leftovers.stet |
 | The warning has just the changes that those abandoned changeovers made, with the values that their plans had. Their order is only tested. | leftovers.stet |
 | No changeover starts while the line is in doubt, unless that same doubt has been confirmed. The box that confirms it, and when that clears, are only tested. | logbook.stet |
 | If no correction is found after Start, the plan has every change that the setups call for, and no other. Seconds and order aren't compared. The items and values that the warning lists are only tested. | corrections.stet |
@@ -171,7 +173,7 @@ The limits on the gap, on setters and on seconds, and that a name isn't blank, a
 - Where an old unit or a missing setter rules out a station's changes, All done ticks the fetching rather than nothing. It never sends a setter.
 - The box before Start also clears on a reload, on leaving Line, and after a rehearsal.
 - If another tab changes the number of stations while the question about replacing them is up, it's asked again.
-- If a tab has missed another's save of a changeover, its next press on Line isn't recorded, and nor is a Start if it has missed a change to the setups. It catches up, and says so.
+- If a tab has missed another's save of a changeover, its next press on Line isn't recorded, and nor is a Start if it has missed a change to the setups, or the Close of a complete changeover if that change corrects other items. It catches up, and says so.
 - Two models, two stations, or two items at one station can't share a name, whatever its case or spacing. Any that an earlier version let through stay until they're renamed.
 
 ## The code

@@ -1,7 +1,7 @@
 // What earlier changeovers have left on the line. A plan comes from the setups alone, so it's right
 // only if every station begins set up for the outgoing model.
 import ./journal { Journal }
-import ./logbook { Logbook, Record }
+import ./logbook { CorrectedItem, Logbook, Record }
 import ./plan { Change, Step }
 import ./setups { Model, Setups }
 
@@ -65,11 +65,13 @@ pub fn Leftovers.new(book: Logbook) -> Leftovers {
 }
 
 // Why the line may not be set up for `model`. `other_built` names the model that the last complete
-// changeover was to, if that's another. `latest_number` is the last closed changeover's, so the
+// changeover was to, if that's another, and `corrected` has the items whose setups were corrected
+// during it. `latest_number` is the last closed changeover's, so the
 // same reasons make a new doubt once the line has run again.
 pub data Doubt {
   model: Model,
   other_built: Text?,
+  corrected: List<CorrectedItem>,
   made_since: List<MadeChange>,
   latest_number: Int?,
 }
@@ -79,9 +81,12 @@ pub fn doubt(book: Logbook, line: Setups) -> Doubt? {
   spec is_other_model = known.last_complete is some(last)
     and line.find_model(last.incoming_id, last.journal.plan.incoming) != line.outgoing
 
-  claim (result is not none) == (is_other_model or not known.made_since.is_empty())
+  spec was_corrected = known.last_complete is some(last) and not last.corrected.is_empty()
+
+  claim (result is not none) == (is_other_model or was_corrected or not known.made_since.is_empty())
   claim if result is some(found) {
     found.model == line.outgoing
+      and found.corrected == (known.last_complete?.corrected else [])
       and found.made_since == known.made_since
       and (found.other_built is not none) == is_other_model
   }
@@ -94,16 +99,18 @@ pub fn doubt(book: Logbook, line: Setups) -> Doubt? {
   }
 
   left = Leftovers(book)
+  corrected = left.last_complete?.corrected else []
   var other_built: Text? = none
   if left.last_complete is some(last) {
     built = last.journal.plan.incoming
     if line.find_model(last.incoming_id, built) != line.outgoing { other_built = built }
   }
 
-  if other_built is none and left.made_since.is_empty() { return none }
+  if other_built is none and corrected.is_empty() and left.made_since.is_empty() { return none }
   Doubt {
     model: line.outgoing,
     other_built,
+    corrected,
     made_since: left.made_since,
     latest_number: book.closed.first()?.number,
   }

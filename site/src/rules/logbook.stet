@@ -1,5 +1,6 @@
 // The changeover that's open, and the ones before it.
 import json { Json }
+import ./corrections
 import ./journal { Entry, Journal, Pacing }
 import ./leftovers { Doubt }
 import ./plan
@@ -8,13 +9,17 @@ import ./setups { Model, Setups }
 // A browser's storage is small, and a long line's record takes about 100 KB of it.
 const most_kept = 10
 
+pub data CorrectedItem is Json { station: Text, item: Text }
+
 // The ids find the two models in the setups, even if they're renamed. Early records lack them.
+// `corrected` is filled in at Close, so that later edits can't change it.
 pub data Record is Json {
   key number: Int,
   started: Moment,
   journal: Journal,
   incoming_id: Int? = none,
   outgoing_id: Int? = none,
+  corrected: List<CorrectedItem> = [],
 }
 
 // Finds its outgoing and incoming models. One that's gone isn't mistaken for the other, even if
@@ -24,6 +29,16 @@ pub fn Record.models_in(self, line: Setups) -> (Model?, Model?) {
   incoming = line.find_model(@incoming_id, @journal.plan.incoming)
   if outgoing != incoming { return (outgoing, incoming) }
   if incoming?.id == @incoming_id { (none, incoming) } else { (outgoing, none) }
+}
+
+// What Line is listing as corrected, if the changeover is complete. `readable` is none if the
+// setups can't be read.
+pub fn Record.corrected_items(self, readable: Setups?) -> List<CorrectedItem> {
+  line = readable else return []
+  (some(outgoing), some(incoming)) = @models_in(line) else return []
+  if not @journal.replay().is_finished() { return [] }
+  found = corrections.find(@journal.plan, line.stations, outgoing, incoming)
+  found.map(it => CorrectedItem { station: it.station, item: it.item })
 }
 
 // `closed` has the newest first.
@@ -54,6 +69,7 @@ pub fn Logbook.start(edit self, line: Setups, pacing: Pacing, confirmed: Doubt?,
     journal: Journal { plan: plan.derive(line), pacing },
     incoming_id: line.incoming.id,
     outgoing_id: line.outgoing.id,
+    corrected: [],
   }
 }
 
@@ -85,16 +101,18 @@ pub fn Logbook.undo(edit self) {
 }
 
 // One that's closed before its first beat has nothing to report, and isn't kept.
-pub fn Logbook.close(edit self) {
+pub fn Logbook.close(edit self, readable: Setups?) {
   claim @open is none
   claim if old @open is some(open) {
-    all = if open.journal.entries.has(:beat) { [open] + old @closed } else { old @closed }
+    kept = Record { ..open, corrected: open.corrected_items(readable) }
+    all = if open.journal.entries.has(:beat) { [kept] + old @closed } else { old @closed }
     @closed == all[..min(10, all.size)]
   } else {
     @closed == old @closed
   }
 
-  record = @open.take() else return
+  var record = @open.take() else return
+  record.corrected = record.corrected_items(readable)
   if record.journal.entries.has(:beat) { @closed.insert(0, record) }
   @closed.truncate(most_kept)
 }

@@ -74,7 +74,13 @@ pub fn close() {
   if @rehearsal is not none { panic("a rehearsal has no Close or Abandon button") }
   open = @book.open else return
   run = open.journal.replay()
-  if not save(saved => saved.close()) { return }
+  shown = open.corrected_items(planner.readable_line)
+
+  // Setups that this tab has missed may have other corrections than the ones that it showed.
+  planner.catch_up()
+  readable = copy planner.readable_line
+  if open.corrected_items(readable) != shown { return report_missed_save() }
+  if not save(saved => saved.close(readable)) { return }
   if run.is_finished() { planner.start_next_from(open.incoming_id, run.plan.incoming) }
 }
 

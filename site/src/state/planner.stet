@@ -25,6 +25,7 @@ live store =
 
 pub live is_unreadable = @store.is_unreadable
 pub live line = @store.value.setups
+pub live readable_line: Setups? = if @is_unreadable { none } else { @line }
 pub live pacing = @store.value.pacing
 pub live work = plan.derive(@line)
 

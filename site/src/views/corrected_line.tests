@@ -135,3 +135,46 @@ test "a tab that's missed a correction, or its taking back, can't close by what 
   tab.click("Close changeover")
   expect_named(tab, listed)
 }
+
+test "the corrected items show beside another model and an abandoned changeover's changes" {
+  tab = start_planned()
+  import_rows(tab, "A,B", ["Drum,Setting,Torque,5,1,2", "Door,Part,Trim,5,x,z"])
+  finish(tab)
+  for button in [
+    box,
+    "Start changeover",
+    "Next beat",
+    "All done at Drum",
+    "Abandon",
+    "Abandon it",
+  ] {
+    tab.click(button)
+  }
+
+  for button in ["Setups", "Swap the models", each("Plan", "Line")] { tab.click(button) }
+  expect tab.texts(css(".alert :is(p, li)")) == [
+    "The setups were corrected during the last complete changeover, at these items:",
+    "Door, Trim",
+    "The last complete changeover left the line building B. An abandoned changeover made changes at Drum. This plan is right only if every station is set up for A, so check that first.",
+    "Drum, Torque: 2 → 1",
+  ]
+}
+
+test "no correction is kept if Line listed none because the old model was gone" {
+  tab = start_planned()
+  import_rows(tab, "X,B", ["Drum,Setting,Torque,5,7,8"])
+  finish(tab)
+  expect_named(tab, [])
+}
+
+test "the sample's values aren't kept as corrections when the setups can't be read" {
+  tab = open_screen("Line")
+  import_rows(tab, "Brook 7 kg,Cascade 9 kg", planned)
+  tab.click("Start changeover")
+  saved = tab.stored(:unsent, "draft")
+  tab.store(:unsent, "draft", "[oops")
+  finish(tab)
+  tab.store(:unsent, "draft", saved)
+  for button in ["Setups", "Swap the models"] { tab.click(button) }
+  expect_named(tab, [])
+}

@@ -91,7 +91,7 @@ test "the steps stay as planned and beats go on, with the warning up until it's 
     tab.click(button)
   }
 
-  expect warning(tab) == ""
+  expect listed(tab) == ["Drum, Torque"]
 }
 
 test "a changeover that was saved without the old model's id finds that by name" {

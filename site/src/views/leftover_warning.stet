@@ -8,6 +8,12 @@ pub view LeftoverWarning() {
   stations = Set.of(doubt.made_since.map(made => made.station)).keys()
 
   <div class="alert warning">
+    if not doubt.corrected.is_empty() {
+      <p>"The setups were corrected during the last complete changeover, at these items:"</p>
+      <ul>
+        for at, it in doubt.corrected key at { <li>"{it.station}, {it.item}"</li> }
+      </ul>
+    }
     <p>
       if doubt.other_built is some(built) {
         "The last complete changeover left the line building {built}. "
