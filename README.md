@@ -108,6 +108,7 @@ These hold for every line, gap and number of setters, and every order of beats, 
 |-|-|
 | The line is in doubt just when the last complete changeover was to a model other than the one to change from or was closed with corrections, or an abandoned one has since changed a station. Only the ten that are kept count. | leftovers.stet |
 | The warning has just the changes that those abandoned changeovers made, with the values that their plans had. Their order is only tested. | leftovers.stet |
+| If a complete changeover is closed with corrections, the line is in doubt for just those stations and items, in their order, whatever the setups say next. That Close is given the setups that Line shows is only tested. | logbook.stet |
 | No changeover starts while the line is in doubt, unless that same doubt has been confirmed. The box that confirms it, and when that clears, are only tested. | logbook.stet |
 | If no correction is found after Start, the plan has every change that the setups call for, and no other. Seconds and order aren't compared. The items and values that the warning lists are only tested. | corrections.stet |
 

@@ -4,6 +4,7 @@ import ./corrections
 import ./journal { Entry, Journal, Pacing }
 import ./leftovers { Doubt }
 import ./plan
+import ./rulebook
 import ./setups { Model, Setups }
 
 // A browser's storage is small, and a long line's record takes about 100 KB of it.
@@ -34,6 +35,17 @@ pub fn Record.models_in(self, line: Setups) -> (Model?, Model?) {
 // What Line is listing as corrected, if the changeover is complete. `readable` is none if the
 // setups can't be read.
 pub fn Record.corrected_items(self, readable: Setups?) -> List<CorrectedItem> {
+  claim if @journal.progress().is_complete()
+      and readable is some(setups)
+      and @models_in(setups) is (some(from), some(to)) {
+    listed = corrections.find(@journal.plan, setups.stations, from, to)
+    result.size == listed.size and every at, it in listed {
+      result[at].station == it.station and result[at].item == it.item
+    }
+  } else {
+    result.is_empty()
+  }
+
   line = readable else return []
   (some(outgoing), some(incoming)) = @models_in(line) else return []
   if not @journal.replay().is_finished() { return [] }
@@ -111,7 +123,16 @@ pub fn Logbook.close(edit self, readable: Setups?) {
     @closed == old @closed
   }
 
+  // A correction is never passed over, whatever the setups say by the next Start.
+  claim if old @open is some(open) and not open.corrected_items(readable).is_empty() {
+    every later: Setups {
+      leftovers.doubt(self, later) is some(doubt)
+        and doubt.corrected == open.corrected_items(readable)
+    }
+  }
+
   var record = @open.take() else return
+  proof rulebook.only_beats_move(record.journal.plan, record.journal.pacing, record.journal.entries)
   record.corrected = record.corrected_items(readable)
   if record.journal.entries.has(:beat) { @closed.insert(0, record) }
   @closed.truncate(most_kept)

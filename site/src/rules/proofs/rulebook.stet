@@ -69,3 +69,10 @@ pub proof fn setters_agree(was: Progress, entry: Entry, before: Changeover, afte
     waiting_agrees(next, after.roster)
   }
 }
+
+// So a complete changeover has had a beat, and is kept.
+pub proof fn only_beats_move(plan: Plan, pacing: Pacing, entries: [Entry]) {
+  claim entries.has(:beat) or progress(plan, pacing, entries).moves == 0
+
+  if entries.size > 0 { only_beats_move(plan, pacing, entries[..entries.size - 1]) }
+}
