@@ -1,6 +1,6 @@
 // The next changeover has to start from the model that the open one leaves the line building.
 import test_tabs { BrowserTab, css }
-import ./helpers { complete, planned_changes, start }
+import ./helpers { complete, enter, import_csv, open_screen, planned_changes, start }
 
 with test_tabs
 
@@ -33,4 +33,72 @@ test "Plan warns of the model that the open changeover leaves on the line, on pa
   tab.click("Setups")
   tab.type("Change from", "Cascade 9 kg")
   expect planned_changes(tab).size == 17 and warning(tab).is_empty()
+}
+
+fn import_models(tab: BrowserTab, names: Str) {
+  tab.click("Setups")
+  import_csv(tab, "Station,Kind,Item,Seconds,{names}\nPacking")
+}
+
+fn start_a_to_b() -> BrowserTab {
+  tab = open_screen("Setups")
+  import_models(tab, "A,B,C,D")
+  for button in ["Line", "Start changeover"] { tab.click(button) }
+  tab
+}
+
+fn rename(tab: BrowserTab, pairs: [(Str, Str)]) {
+  for button in ["Setups", "Add or rename models"] { tab.click(button) }
+  for (from, to) in pairs { enter(tab, "Name of model {from}", to) }
+  tab.click("Done")
+}
+
+test "for every pair of models, Plan warns unless it's the open changeover's or follows it" {
+  set_time_limit(120s)
+  tab = start_a_to_b()
+  if each(false, true) { complete(tab) }
+
+  // These are in the order of the import, so the open changeover is from the first to the second.
+  var names: List<Text> = ["A", "B", "C", "D"]
+  if each(false, true) {
+    rename(tab, [("A", "E"), ("B", "A"), ("C", "B")])
+    names = ["E", "A", "B", "D"]
+  }
+
+  for from in 0..3 {
+    for to in 0..3 {
+      if from == to { continue }
+      tab.click("Setups")
+      tab.type("Change to", names[3])
+      tab.type("Change from", names[from])
+      tab.type("Change to", names[to])
+      expect warning(tab) == if from == 1 or (from, to) == (0, 1) { [] } else { about(names[1]) }
+    }
+  }
+}
+
+test "models that are imported again are the same ones, and one that's gone is still named" {
+  tab = start_a_to_b()
+  for (models, is_warned) in [("X,Y", true), ("A,B", false), ("B,X", false), ("A,X,B", true)] {
+    import_models(tab, models)
+    expect warning(tab) == if is_warned { about("B") } else { [] }
+  }
+}
+
+test "a model that takes the name of one that's gone doesn't become it" {
+  tab = start_a_to_b()
+  import_models(tab, each("A,C", "C,A"))
+  rename(tab, [("C", "B")])
+  expect warning(tab) == about("B")
+}
+
+test "a rehearsal raises no warning, and hides none about another tab's real changeover" {
+  practice = open_screen("Line")
+  for button in ["Watch a rehearsal", "Pause", "Setups"] { practice.click(button) }
+  practice.type("Change to", "Brook 7 kg Eco")
+  expect warning(practice).is_empty()
+  _ = start()
+  practice.click("Setups")
+  practice.type("Change to", "Cascade 9 kg")
+  expect warning(practice) == about("Brook 7 kg Eco")
 }
