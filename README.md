@@ -51,6 +51,8 @@ On Line, a station's card has **All done** while the station has a step left. On
   - It lists the abandoned changes as their own plans had them, with the oldest changeover first and each in the line's order. It leaves out what was only fetched.
   - It adds no steps to the plan.
   - A changeover can't be started until the supervisor ticks the box on Line, though a rehearsal can. The tick is for that model, that warning and that Start alone.
+- **Plan warns of where an open changeover leaves the line,** complete or not, and on paper too. It names the new model, as the setups now call it, unless that's the model to change from or both choices are still that changeover's.
+  - A renamed model is the same model, and so is one that's removed and then added or imported under its name. Another that was there at Start doesn't become it by taking that name.
 - **A correction after Start is shown on Line.** The changeover keeps its plan, and beats go on. But while the setups for its own two models call for other changes, Line warns until it's closed. If it's complete by then, the line is in doubt.
   - The warning names each such station and item, with the value that the new model now needs, or "Not used". If either model is gone from the setups, it says that instead.
   - Seconds, order, the gap, a model's new name and which models are chosen on Setups don't raise it.
@@ -110,6 +112,7 @@ These hold for every line, gap and number of setters, and every order of beats, 
 | The warning has just the changes that those abandoned changeovers made, with the values that their plans had. Their order is only tested. | leftovers.stet |
 | If a complete changeover is closed with corrections, the line is in doubt for just those stations and items, in their order, whatever the setups say next. That Close is given the setups that Line shows is only tested. | logbook.stet |
 | No changeover starts while the line is in doubt, unless that same doubt has been confirmed. The box that confirms it, and when that clears, are only tested. | logbook.stet |
+| If both chosen models were there at Start, the open changeover's new model is found to be ignored just when it isn't the one to change from and the choices aren't that changeover's, whatever they're called. Models added since, the name that's given and Plan's showing it are only tested. | leftovers.stet |
 | If no correction is found after Start, the plan has every change that the setups call for, and no other. Seconds and order aren't compared. The items and values that the warning lists are only tested. | corrections.stet |
 
 | The report | File |
@@ -135,7 +138,7 @@ The claims rest on three definitions, which are worth reading against SPEC.md. T
 ### Where the proofs stop
 
 - They cover the rules, and not the screens. Apart from the two claims in app.stet, nothing proves that a button or field does the right thing, that Start uses what's on screen, or that the page draws the right answer. REVIEWS.md has the bugs that were found there.
-- Both warnings have to find an earlier plan's models in today's setups, and tell which names are the same. That's only tested.
+- The warnings have to find an earlier plan's models in today's setups, and tell which names are the same. That's only tested.
 - A changeover's claims are about its own plan. They don't say that the line began set up for the outgoing model, or that anyone acts on a correction.
 - The claims in app.stet assume Stet's experimental model of a page's state.
 - They're about calls that return. Only `Belt.slot` is also proved never to panic.
@@ -184,7 +187,7 @@ site/src/rules has plain types and functions, site/src/state has what's stored, 
 The page uses Stet's look, data_table, sortable, undo, uploads, icons, dialog, toasts, tabs, menus, tooltips and shortcuts. It leaves out these parts:
 
 - data_table's grid, since ordinary fields are easier to discover and to use by touch.
-- data_table in the two warnings, which are plain lists with a line for each item.
+- data_table in the warnings, which are plain lists with a line for each item.
 - diff_view, which compares prose and code, where this page compares pairs of values.
 - combobox, since values are free text and a line has few models.
 - zoomable and panes, since the line only needs to scroll sideways and nothing needs resizing.

@@ -115,3 +115,28 @@ pub fn doubt(book: Logbook, line: Setups) -> Doubt? {
     latest_number: book.closed.first()?.number,
   }
 }
+
+// A model that was there at Start, and has only taken a removed one's name, isn't that one.
+fn unless_renamed_as(found: Model?, id: Int?, open: Record) -> Model? {
+  model = try found
+  if model.id == id or model.id >= open.next_id { model } else { none }
+}
+
+// Names the model that `open` leaves the line building, unless the chosen models are its own or
+// begin with that one.
+pub fn model_ignored(open: Record, line: Setups) -> Text? {
+  spec follows = open.incoming_id == line.outgoing.id
+  spec is_its_own = open.outgoing_id == line.outgoing.id and open.incoming_id == line.incoming.id
+
+  // Among the models that were there at Start, names have no part in it.
+  claim if line.outgoing.id < open.next_id and line.incoming.id < open.next_id {
+    (result is none) == (follows or is_its_own)
+  }
+
+  (from, to) = open.models_in(line)
+  outgoing = unless_renamed_as(from, open.outgoing_id, open)
+  incoming = unless_renamed_as(to, open.incoming_id, open)
+  if incoming?.id == line.outgoing.id { return none }
+  if outgoing?.id == line.outgoing.id and incoming?.id == line.incoming.id { return none }
+  incoming?.name else open.journal.plan.incoming
+}

@@ -13,6 +13,7 @@ const most_kept = 10
 pub data CorrectedItem is Json { station: Text, item: Text }
 
 // The ids find the two models in the setups, even if they're renamed. Early records lack them.
+// Models that were added after Start have ids from `next_id` up.
 // `corrected` is filled in at Close, so that later edits can't change it.
 pub data Record is Json {
   key number: Int,
@@ -20,6 +21,7 @@ pub data Record is Json {
   journal: Journal,
   incoming_id: Int? = none,
   outgoing_id: Int? = none,
+  next_id: Int = 0,
   corrected: List<CorrectedItem> = [],
 }
 
@@ -69,6 +71,7 @@ pub fn Logbook.start(edit self, line: Setups, pacing: Pacing, confirmed: Doubt?,
       and open.journal == Journal { plan: plan.derive(line), pacing }
       and open.incoming_id == line.incoming.id
       and open.outgoing_id == line.outgoing.id
+      and open.next_id == line.next_id
   }
 
   claim @closed == old @closed
@@ -81,6 +84,7 @@ pub fn Logbook.start(edit self, line: Setups, pacing: Pacing, confirmed: Doubt?,
     journal: Journal { plan: plan.derive(line), pacing },
     incoming_id: line.incoming.id,
     outgoing_id: line.outgoing.id,
+    next_id: line.next_id,
     corrected: [],
   }
 }

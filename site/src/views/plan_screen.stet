@@ -3,6 +3,7 @@ import fields
 import icons { Icon }
 import extra/data_table
 import ../rules/forecast
+import ../rules/leftovers
 import ../rules/plan { Phase }
 import ../rules/wording
 import ../state/floor
@@ -29,6 +30,11 @@ pub view PlanScreen() {
   if floor.is_plan_outdated {
     <p class="alert warning">
       "The changeover that's open keeps the plan it started with. This one is for next time."
+    </p>
+  }
+  if floor.book.open is some(open) and leftovers.model_ignored(open, planner.line) is some(name) {
+    <p class="alert warning">
+      "The open changeover leaves the line building {name}, but this plan starts from another model."
     </p>
   }
   <LeftoverWarning/>
