@@ -1,5 +1,5 @@
 import test_tabs { BrowserTab, css }
-import ./helpers { enter, import_csv, open_screen, planned_changes }
+import ./helpers { enter, import_csv, open_screen, planned_changes, tally }
 
 with test_tabs
 
@@ -12,6 +12,22 @@ test "the plan follows the models that are chosen, in either direction" {
     "Swap Inlet valve 3-way → 2-way",
     "Set Firmware BR 3.2 Eco → BR 3.2",
   ]
+}
+
+test "arrowing through the models to change from leaves the model to change to alone" {
+  tab = open_screen("Setups")
+  for _ in 0..2 { tab.press_in("Change from", "down") }
+  for button in ["Line", "Start changeover"] { tab.click(button) }
+  expect tab.texts(css("h1")) == ["Brook 7 kg Eco → Cascade 9 kg"] and tally(tab)[2] == "0 of 29"
+}
+
+test "the model to change from can't be chosen to change to, but the two can be swapped" {
+  tab = open_screen("Setups")
+  tab.press_in("Change to", "up")
+  tab.click("Plan")
+  expect tab.texts(css("h1")) == ["Plan for Brook 7 kg → Cascade 9 kg"]
+  for button in ["Setups", "Swap the models", "Plan"] { tab.click(button) }
+  expect tab.texts(css("h1")) == ["Plan for Cascade 9 kg → Brook 7 kg"]
 }
 
 test "a value that's half entered doesn't end up under another model" {
