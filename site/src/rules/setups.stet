@@ -148,12 +148,18 @@ pub fn Setups.remove_model(edit self, id: Int) {
 pub fn Setups.swap_models(edit self) { @outgoing = replace(edit @incoming, @outgoing) }
 
 pub fn Setups.choose_incoming(edit self, id: Int) {
+  claim @outgoing == old @outgoing
+  claim if (old @others).any(it => it.id == id) { @incoming.id == id } else { self == old self }
+
   if id == @outgoing.id { return @swap_models() }
   at = @others.find_where(model => model.id == id) else return
   @incoming = replace(edit @others[at], @incoming)
 }
 
 pub fn Setups.choose_outgoing(edit self, id: Int) {
+  claim @incoming == old @incoming
+  claim if (old @others).any(it => it.id == id) { @outgoing.id == id } else { self == old self }
+
   if id == @incoming.id { return @swap_models() }
   at = @others.find_where(model => model.id == id) else return
   @outgoing = replace(edit @others[at], @outgoing)
