@@ -43,6 +43,7 @@ On Line, a station's card has **All done** while the station has a step left. On
 ## Keeping a wrong setup off the line
 
 - **A field saves what it shows** at Enter, when it's left, and when the page is hidden or left. Closing the list of models by Escape counts as leaving its field.
+- **Choosing one model never changes the other,** which is dimmed in the list. Swap the models turns the changeover round.
 - **A new item** gives every model that's off screen the value entered for the model to change from, even a blank. If there are such models, the form says so.
 - **An import** keeps every station and item in the file's order, or changes nothing. A file in which a station comes back after another is refused, naming that row and the station. Blank rows don't separate a station's rows.
 - **Replacing all the setups** asks first, and says how many stations will be replaced. That goes for Import CSV, Start an empty line and Load the sample line. A file that's refused asks nothing.
@@ -80,6 +81,7 @@ These hold for every line, gap and number of setters, and every order of beats, 
 
 | The plan | File |
 |-|-|
+| Choosing a model in one list never changes the other's. It takes effect unless it's the other list's model. That the lists call this, and dim that model, is only tested. | setups.stet |
 | Each item whose value differs between the models gives one change at its station. Nothing else gives a change. | plan.stet |
 | Each change has one step that needs the station empty. It has a second, to fetch early, just when it brings a new fixture or part. | plan.stet |
 | The setters' routes cover each station that has changes once, for as long as its changes take. They never put a setter at two stations at once, or at one that's forecast to have a unit in it. The rest of the forecast is only tested, including the holds that it shows. | forecast.stet |

@@ -151,7 +151,6 @@ pub fn Setups.choose_incoming(edit self, id: Int) {
   claim @outgoing == old @outgoing
   claim if (old @others).any(it => it.id == id) { @incoming.id == id } else { self == old self }
 
-  if id == @outgoing.id { return @swap_models() }
   at = @others.find_where(model => model.id == id) else return
   @incoming = replace(edit @others[at], @incoming)
 }
@@ -160,9 +159,13 @@ pub fn Setups.choose_outgoing(edit self, id: Int) {
   claim @incoming == old @incoming
   claim if (old @others).any(it => it.id == id) { @outgoing.id == id } else { self == old self }
 
-  if id == @incoming.id { return @swap_models() }
   at = @others.find_where(model => model.id == id) else return
   @outgoing = replace(edit @others[at], @outgoing)
+}
+
+// After a changeover, the line builds this model. If it's the one to change to, they're swapped.
+pub fn Setups.start_from(edit self, id: Int) {
+  if id == @incoming.id { @swap_models() } else { @choose_outgoing(id) }
 }
 
 // Adds a station to the end of the line, and returns its id.

@@ -43,8 +43,17 @@ test "choosing models never loses one, or changes over from one to itself" (
   _ = setups.add_model("C")
   _ = setups.add_model("D")
   for (is_outgoing, id) in choices {
+    (from, to) = (copy setups.outgoing.id, copy setups.incoming.id)
     if is_outgoing { setups.choose_outgoing(id) } else { setups.choose_incoming(id) }
-    expect id == if is_outgoing { setups.outgoing.id } else { setups.incoming.id }
+    expected = if id == from or id == to {
+      (from, to)
+    } else if is_outgoing {
+      (id, to)
+    } else {
+      (from, id)
+    }
+
+    expect (setups.outgoing.id, setups.incoming.id) == expected
     expect setups.models().map(model => model.name) == ["A", "B", "C", "D"]
   }
 }

@@ -106,6 +106,6 @@ pub fn start_next_from(id: Int?, name: Str) {
     return
   }
 
-  change(edited => edited.choose_outgoing(model.id))
+  change(edited => edited.start_from(model.id))
   toasts.show("The line now builds {model.name}, so the next changeover starts from that.")
 }

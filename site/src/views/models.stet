@@ -12,6 +12,7 @@ pub view ModelBar() {
     <ModelPicker
       label="Change from"
       chosen={planner.line.outgoing}
+      other={planner.line.incoming}
       on.choose={planner.change(line => line.choose_outgoing(value))}
     />
     <button
@@ -25,6 +26,7 @@ pub view ModelBar() {
     <ModelPicker
       label="Change to"
       chosen={planner.line.incoming}
+      other={planner.line.outgoing}
       on.choose={planner.change(line => line.choose_incoming(value))}
     />
     <button class="manage" on.click={@is_managing = true}>"Add or rename models"</button>
@@ -32,11 +34,14 @@ pub view ModelBar() {
   if @is_managing { <ModelList on.close={@is_managing = false}/> }
 }
 
-view ModelPicker(label: Str, chosen: Model, on.choose: Int) {
+// `other` is the other list's model, which can't be chosen here.
+view ModelPicker(label: Str, chosen: Model, other: Model, on.choose: Int) {
   <label>
     {label}
     <select value={chosen.id} on.change={on.choose(value)}>
-      for model in planner.line.models() { <option value={model.id}>{model.name}</option> }
+      for model in planner.line.models() {
+        <option value={model.id} disabled={model.id == other.id}>{model.name}</option>
+      }
     </select>
   </label>
 }

@@ -160,7 +160,7 @@ test "after a complete changeover, only another model needs the tick, which is f
   tab.click("Close changeover")
   expect tab.count(css(".alert")) == 0 and not tab.is_visible(box)
   other = open_screen("Setups")
-  other.type("Change from", "Brook 7 kg")
+  other.click("Swap the models")
   for button in ["Start changeover", brook_box] { tab.click(button) }
   other.type("Change from", "Brook 7 kg Eco")
   expect not tab.is_checked("Every station is set up for Brook 7 kg Eco")
