@@ -44,6 +44,7 @@ On Line, a station's card has **All done** while the station has a step left. On
 
 - **A field saves what it shows** at Enter, when it's left, and when the page is hidden or left. Closing the list of models by Escape counts as leaving its field.
 - **Choosing one model never changes the other,** which is dimmed in the list. Swap the models turns the changeover round.
+- **An arrow points from old to new,** in any script. The old value or model is drawn whole on its left and the new one whole on its right, and a long one wraps on its own side. Saved and exported text gains no characters.
 - **A new item** gives every model that's off screen the value entered for the model to change from, even a blank. If there are such models, the form says so.
 - **An import** keeps every station and item in the file's order, or changes nothing. A file in which a station comes back after another is refused, naming that row and the station. Blank rows don't separate a station's rows.
 - **Replacing all the setups** asks first, and says how many stations will be replaced. That goes for Import CSV, Start an empty line and Load the sample line. A file that's refused asks nothing.
@@ -162,6 +163,7 @@ The limits on the gap, on setters and on seconds, and that a name isn't blank, a
 - The forecast's holds and routes, the advised gap and the fewest setters, against a plain model that goes a second at a time, on generated lines.
 - That a rehearsal follows the forecast, and that Play completes one after generated beats, ticks, sends and presses of All done.
 - That All done leaves a changeover, and a rehearsal's crew, just as ticking the station's boxes one by one would, on generated lines. When its button shows or is dimmed is tested against the plain model of the belt.
+- Where each arrow and its two sides are drawn, by measuring them in Chromium. In Report's list of changeovers, only the marks that set the direction are checked.
 - By examples: tidying what's typed, all wording, the report's headline, times and download, the order of tied stations, saving, use by keyboard, which model the next changeover starts from, and the rest of what the page draws.
 
 ## Where the brief was silent

@@ -84,8 +84,6 @@ pub fn Change.needs_fetching(self) -> Bool { @kind != :setting and not @to.is_em
 
 pub fn StationPlan.seconds(self) -> Int { @changes.sum(change => change.seconds) }
 
-pub fn Plan.title(self) -> Text { "{@outgoing} → {@incoming}" }
-
 // Every change has to be fitted, and there's no step without a change. What's fetched early is each
 // fixture and each part that the incoming model brings to the line, and nothing else.
 pub spec fn Plan.calls_for(self, step: Step) -> Bool {

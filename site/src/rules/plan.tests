@@ -4,7 +4,7 @@ import ./wording
 fn worded(plan: Plan, phase: Phase) -> List<Text> {
   plan.steps(phase).map(step => {
     words = wording.instruction(plan.change(step), phase)
-    "{plan.stations[step.station].name}: {words.title}, {words.detail}"
+    "{plan.stations[step.station].name}: {words.title}, {words.values.join(" → ")}"
   })
 }
 

@@ -4,7 +4,10 @@ import ./plan { Change, Phase }
 import ./setters { Roster }
 import ./setups { Kind }
 
-pub data Instruction { title: Text, detail: Text }
+// `values` has the old one and then the new, or just the one that the step is about.
+pub data Instruction { title: Text, values: List<Text> }
+
+pub data Prompt { title: Text, detail: Text }
 
 table verb(kind: Kind, had_one: Bool, needs_one: Bool) -> Str {
   :fixture or :part | true  | true  => "Swap"
@@ -18,19 +21,19 @@ table verb(kind: Kind, had_one: Bool, needs_one: Bool) -> Str {
 
 pub fn instruction(change: Change, phase: Phase) -> Instruction {
   if phase == :fetch {
-    return Instruction { title: "Fetch {change.name}", detail: change.to }
+    return Instruction { title: "Fetch {change.name}", values: [change.to] }
   }
 
   values = [change.from, change.to].filter(value => not value.is_empty())
   action = verb(change.kind, not change.from.is_empty(), not change.to.is_empty())
-  Instruction { title: "{action} {change.name}", detail: values.join(" → ") }
+  Instruction { title: "{action} {change.name}", values }
 }
 
 // Tells the supervisor what the next beat will do.
-pub fn prompt(run: Changeover) -> Instruction {
+pub fn prompt(run: Changeover) -> Prompt {
   first_new = "The first {run.plan.incoming}"
   if run.is_finished() {
-    return Instruction { title: "Changeover complete", detail: "{first_new} is off the line." }
+    return Prompt { title: "Changeover complete", detail: "{first_new} is off the line." }
   }
 
   if run.next_hold() is some(hold) {
@@ -40,7 +43,7 @@ pub fn prompt(run: Changeover) -> Instruction {
       "has {hold.open.size.with_noun("step", "steps")} left"
     }
 
-    return Instruction {
+    return Prompt {
       title: "{run.plan.stations[hold.station].name} {state}",
       detail: "{first_new} can't enter yet, so a beat now holds the line.",
     }
@@ -55,7 +58,7 @@ pub fn prompt(run: Changeover) -> Instruction {
     "{first_new} rolls off the line on the next beat."
   }
 
-  Instruction { title: "Clear to move", detail }
+  Prompt { title: "Clear to move", detail }
 }
 
 // Says why All done leaves a station's changes alone.

@@ -137,7 +137,7 @@ view StepBox(run: Changeover, step: Step) {
     <input
       type="checkbox"
       aria-label="{words.title} at {run.plan.stations[step.station].name}"
-      aria-description={words.detail}
+      aria-description={words.values.join(" → ")}
       checked={run.done.has(step)}
       disabled={lock is not none}
       on.change={floor.record(if checked { :tick(step) } else { :untick(step) })}

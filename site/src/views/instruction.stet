@@ -2,6 +2,7 @@ import icons { Icon }
 import ../rules/plan { Change, Phase }
 import ../rules/setups { Kind }
 import ../rules/wording
+import ./from_to { FromTo }
 
 view KindIcon(kind: Kind) {
   <span class="kind {kind.name}" role="img" aria-label={kind.label} data-tip={kind.label}>
@@ -20,7 +21,10 @@ pub view Instruction(change: Change, phase: Phase) {
   <span class="instruction">
     <KindIcon kind={change.kind}/>
     <span class="words">
-      <span class="title">{words.title}</span> " " <small>{words.detail}</small>
+      <span class="title">{words.title}</span> " "
+      <small>
+        if words.values is [from, to] { <FromTo from={from} to={to}/> } else { {words.values[0]} }
+      </small>
     </span>
     if phase == :fit {
       <small class="allowed">{wording.duration(change.seconds)}</small>

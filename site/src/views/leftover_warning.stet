@@ -1,5 +1,6 @@
 import ../rules/wording
 import ../state/floor
+import ./from_to { FromTo }
 
 // Says so if the logbook gives reason to doubt that the line is set up for the outgoing model. It
 // adds no steps, since the crew may have put the stations back without the page.
@@ -27,7 +28,7 @@ pub view LeftoverWarning() {
       <ul>
         for at, made in doubt.made_since key at {
           (from, to) = (wording.value(made.change.from), wording.value(made.change.to))
-          <li>"{made.station}, {made.change.name}: " <strong>"{from} → {to}"</strong></li>
+          <li>"{made.station}, {made.change.name}: " <strong><FromTo from={from} to={to}/></strong></li>
         }
       </ul>
     }

@@ -10,6 +10,7 @@ import ../state/screens
 import ./checklists { Checklists }
 import ./conveyor { Conveyor }
 import ./correction_warning { CorrectionWarning }
+import ./from_to { FromTo }
 import ./leftover_warning { LeftoverWarning }
 
 pub view LineScreen() {
@@ -18,7 +19,7 @@ pub view LineScreen() {
 
   <header class="screen-title">
     <div class="row">
-      <h1>{@run.plan.title()}</h1>
+      <h1><FromTo from={@run.plan.outgoing} to={@run.plan.incoming}/></h1>
       if floor.rehearsal is not none {
         <span class="badge primary">"Rehearsal: nothing is saved"</span>
       }

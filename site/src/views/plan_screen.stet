@@ -8,6 +8,7 @@ import ../rules/plan { Phase }
 import ../rules/wording
 import ../state/floor
 import ../state/planner
+import ./from_to { FromTo }
 import ./gap_chart { GapChart }
 import ./instruction { Instruction }
 import ./leftover_warning { LeftoverWarning }
@@ -20,7 +21,7 @@ pub view PlanScreen() {
 
   <header class="screen-title">
     <hgroup>
-      <h1>"Plan for {planner.work.title()}"</h1>
+      <h1>"Plan for " <FromTo from={planner.work.outgoing} to={planner.work.incoming}/></h1>
       <p>
         "The models differ in {@change_count} of {@item_count.with_noun("item", "items")}. Only those make steps."
       </p>

@@ -9,6 +9,7 @@ import ../rules/logbook { Record }
 import ../rules/report { Report, StationReport }
 import ../rules/wording
 import ../state/floor
+import ./from_to { FromTo, option_text }
 import ./tables { all_rows }
 import ./timeline { Timeline }
 
@@ -24,7 +25,10 @@ pub view ReportScreen() {
       if @records.size > 1 {
         <select aria-label="Changeover" value={record.number} on.change={@chosen = value}>
           for other in @records {
-            <option value={other.number}>"{other.number}. {other.journal.plan.title()}"</option>
+            work = other.journal.plan
+            <option value={other.number}>
+              "{other.number}. {option_text(work.outgoing, work.incoming)}"
+            </option>
           }
         </select>
       }
@@ -56,7 +60,7 @@ view ReportOn(log: Journal, caption: Str, children: view()) {
   <header class="screen-title">
     <hgroup>
       <h1>{@figures.headline()}</h1>
-      <p>"{log.plan.title()} · {caption}"</p>
+      <p><FromTo from={log.plan.outgoing} to={log.plan.incoming}/> " · {caption}"</p>
     </hgroup>
     <div class="row">
       children()
