@@ -71,6 +71,10 @@ On Line, a station's card has **All done** while the station has a step left. On
 - One person uses a browser at a time. Its storage has no lock, so of two presses in different tabs within about 5 ms, one can be lost.
 - An open changeover's stations and items are matched to the setups by name, so renaming one that has a change raises the warning about a correction. It then lists the new name with its value, and the old one as "Not used". A change of case or spacing isn't a new name.
 - A value that's the same for both models, and is corrected for both, calls for no change and raises no warning.
+- An import reads missing cells as blanks, and refuses an empty last column.
+- A typed "Not used" is a value, and look-alike characters differ.
+- Clicking a station's dots picks it up.
+- High-contrast mode spoils the charts, and N needs a Latin keyboard layout.
 - An earlier version of the page drops the corrections that closed changeovers keep, and one that it closed has none. An older one can't read changeovers once one has a press of All done. One from before setters also drops their number, and can't read a send. So reload every open tab after this update.
 - A changeover that an earlier version started finds its old model by name, so renaming that model makes Line say that it's gone.
 
@@ -174,11 +178,12 @@ The limits on the gap, on setters and on seconds, and that a name isn't blank, a
 - Values are compared as text. Extra spaces and invisible characters are dropped as a value is entered, but case counts, since mA isn't MA. A blank means that the model doesn't use the item.
 - A changeover keeps the plan that it started with, whatever is edited later. Closing a complete one makes its new model the one to change from next, even if that's been renamed or imported again. If it's gone from the setups, or they can't be read, the page says so and leaves them alone.
 - A correction is any difference in a change's kind, old value or new value, or a change that's added or dropped. Corrections are listed in the setups' order, followed by planned items that the setups no longer have, as "Not used". None is shown in a rehearsal, or while the setups can't be read.
+- Corrections are kept at Close only if Line is listing them, so not if it says that a model is gone. Like any doubt, they aren't shown while the next changeover is open.
 - A station waits in a beat if it's waiting just after that beat is called. A wait that begins and ends between two beats isn't counted.
 - The fewest setters are judged by the total of held beats, wherever they fall.
 - Setters is hidden while there's nothing to change, as the gap is. An import leaves it alone.
 - In a rehearsal, a setter who's sent elsewhere starts there at once. The change that they left takes its whole time again.
-- Where an old unit or a missing setter rules out a station's changes, All done ticks the fetching rather than nothing. It never sends a setter.
+- All done never sends a setter.
 - The box before Start also clears on a reload, on leaving Line, and after a rehearsal.
 - If another tab changes the number of stations while the question about replacing them is up, it's asked again.
 - If a tab has missed another's save of a changeover, its next press on Line isn't recorded, and nor is a Start if it has missed a change to the setups, or the Close of a complete changeover if that change corrects other items. It catches up, and says so.

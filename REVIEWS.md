@@ -1,5 +1,7 @@
 # Reviews
 
+The four bugs below have been fixed, and so has the correction that was forgotten at Close. The owner has left the other cases as they are, and README.md gives them.
+
 ## 2027-01-08, of commit 4354bdb
 
 Two bugs were found. Neither breaks a proved rule.
