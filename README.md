@@ -76,7 +76,7 @@ On Line, a station's card has **All done** while the station has a step left. On
 - Clicking a station's dots picks it up.
 - High-contrast mode spoils the charts, and N needs a Latin keyboard layout.
 - An earlier version of the page drops the corrections that closed changeovers keep, and one that it closed has none. An older one can't read changeovers once one has a press of All done. One from before setters also drops their number, and can't read a send. So reload every open tab after this update.
-- A changeover that an earlier version started finds its old model by name, so renaming that model makes Line say that it's gone.
+- A changeover that an earlier version started may find its old model by name, so renaming that model makes Line say that it's gone, and Plan warn. It also takes any model that has a removed one's name for that one.
 
 ## Its rules
 
@@ -117,9 +117,9 @@ These hold for every line, gap and number of setters, and every order of beats, 
 |-|-|
 | The line is in doubt just when the last complete changeover was to a model other than the one to change from or was closed with corrections, or an abandoned one has since changed a station. Only the ten that are kept count. | leftovers.stet |
 | The warning has just the changes that those abandoned changeovers made, with the values that their plans had. Their order is only tested. | leftovers.stet |
-| If a complete changeover is closed with corrections, the line is in doubt for just those stations and items, in their order, whatever the setups say next. That Close is given the setups that Line shows is only tested. | logbook.stet |
+| If a complete changeover is closed with corrections, the line is in doubt for just those stations and items, in their order, whatever the setups say next. That they're the ones that Line was listing is only tested. | logbook.stet |
 | No changeover starts while the line is in doubt, unless that same doubt has been confirmed. The box that confirms it, and when that clears, are only tested. | logbook.stet |
-| If both chosen models were there at Start, the open changeover's new model is found to be ignored just when it isn't the one to change from and the choices aren't that changeover's, whatever they're called. Models added since, the name that's given and Plan's showing it are only tested. | leftovers.stet |
+| There's a warning about the open changeover unless the model to change from is its new one, or both choices are its own, whatever they're called. That's for models that were there at Start. Models added since, the name that it gives and Plan's showing it are only tested. | leftovers.stet |
 | If no correction is found after Start, the plan has every change that the setups call for, and no other. Seconds and order aren't compared. The items and values that the warning lists are only tested. | corrections.stet |
 
 | The report | File |
@@ -186,7 +186,7 @@ The limits on the gap, on setters and on seconds, and that a name isn't blank, a
 - All done never sends a setter.
 - The box before Start also clears on a reload, on leaving Line, and after a rehearsal.
 - If another tab changes the number of stations while the question about replacing them is up, it's asked again.
-- If a tab has missed another's save of a changeover, its next press on Line isn't recorded, and nor is a Start if it has missed a change to the setups, or the Close of a complete changeover if that change corrects other items. It catches up, and says so.
+- If a tab has missed another's save of a changeover, its next press on Line isn't recorded, and nor is a Start if it has missed a change to the setups, or the Close of a complete changeover if that change alters which items are corrected. It catches up, and says so.
 - Two models, two stations, or two items at one station can't share a name, whatever its case or spacing. Any that an earlier version let through stay until they're renamed.
 
 ## The code

@@ -66,8 +66,8 @@ pub fn Leftovers.new(book: Logbook) -> Leftovers {
 
 // Why the line may not be set up for `model`. `other_built` names the model that the last complete
 // changeover was to, if that's another, and `corrected` has the items whose setups were corrected
-// during it. `latest_number` is the last closed changeover's, so the
-// same reasons make a new doubt once the line has run again.
+// during it. `latest_number` is the last closed changeover's, so the same reasons make a new doubt
+// once the line has run again.
 pub data Doubt {
   model: Model,
   other_built: Text?,
@@ -80,7 +80,6 @@ pub fn doubt(book: Logbook, line: Setups) -> Doubt? {
   spec known = Leftovers(book)
   spec is_other_model = known.last_complete is some(last)
     and line.find_model(last.incoming_id, last.journal.plan.incoming) != line.outgoing
-
   spec was_corrected = known.last_complete is some(last) and not last.corrected.is_empty()
 
   claim (result is not none) == (is_other_model or was_corrected or not known.made_since.is_empty())

@@ -71,7 +71,6 @@ pub fn undo() {
 }
 
 pub fn close() {
-  if @rehearsal is not none { panic("a rehearsal has no Close or Abandon button") }
   open = @book.open else return
   run = open.journal.replay()
   shown = open.corrected_items(planner.readable_line)
@@ -80,6 +79,7 @@ pub fn close() {
   planner.catch_up()
   readable = copy planner.readable_line
   if open.corrected_items(readable) != shown { return report_missed_save() }
+  if @rehearsal is not none { panic("a rehearsal has no Close or Abandon button") }
   if not save(saved => saved.close(readable)) { return }
   if run.is_finished() { planner.start_next_from(open.incoming_id, run.plan.incoming) }
 }

@@ -28,7 +28,9 @@ pub view LeftoverWarning() {
       <ul>
         for at, made in doubt.made_since key at {
           (from, to) = (wording.value(made.change.from), wording.value(made.change.to))
-          <li>"{made.station}, {made.change.name}: " <strong><FromTo from={from} to={to}/></strong></li>
+          <li>
+            "{made.station}, {made.change.name}: " <strong><FromTo from={from} to={to}/></strong>
+          </li>
         }
       </ul>
     }
