@@ -75,7 +75,7 @@ test "after a whole changeover, the next one starts from the model that's now ru
 
   expect tab.texts(css("h1")) == ["Brook 7 kg Eco → Brook 7 kg"]
   tab.click("Report")
-  expect tab.has_text(css("hgroup p"), "Brook 7 kg → Brook 7 kg Eco · Complete")
+  expect tab.texts(css("hgroup p"))[0].starts_with("Brook 7 kg → Brook 7 kg Eco · Complete")
   expect tab.texts(css(".figure")) == ["11 beats", "0 beats", "2 units"]
 }
 
