@@ -1,5 +1,5 @@
 import test_tabs { css, open_tab, wait }
-import ./views/helpers { enter, import_csv, start, tally }
+import ./views/helpers { drum, enter, start, start_line, tally }
 
 with test_tabs
 
@@ -49,10 +49,7 @@ test "damaged storage is reported, and the page still works" {
 }
 
 test "nothing that the supervisor does replaces setups that can't be read" {
-  tab = open_tab("/")
-  tab.click("Setups")
-  import_csv(tab, "Station,Kind,Item,Seconds,A,Cascade 9 kg\nDrum,Setting,Torque,5,1,2")
-  for button in ["Line", "Start changeover"] { tab.click(button) }
+  tab = start_line("A,Cascade 9 kg", drum)
   saved = tab.stored(:unsent, "draft") else panic("it wasn't saved")
   damaged = each(saved.first_bytes(50), saved.replace("setting", "tool"), saved.replace("Drum", ""))
   tab.store(:unsent, "draft", damaged)

@@ -1,23 +1,15 @@
 // Ticking off a whole station in one press.
 import test_tabs { BrowserTab, css, open_tab, wait }
-import ./helpers { enter, open_screen, places, plan_with, start_with, tally }
+import ./helpers { places, plan_with, start_with, tally }
 
 with test_tabs
-
-fn start_with_gap(gap: Int, beats: Int = 0) -> BrowserTab {
-  tab = open_screen("Plan")
-  enter(tab, "Empty slots", "{gap}")
-  for button in ["Line", "Start changeover"] { tab.click(button) }
-  for _ in 0..beats { tab.press("n") }
-  tab
-}
 
 fn ready_stations(tab: BrowserTab) -> List<Text> {
   tab.texts(css("article:has(.badge.success) h3"))
 }
 
 test "one press ticks off a station, and nothing else" {
-  tab = start_with_gap(5, beats: 1)
+  tab = start_with(gap: 5, beats: 1)
   tab.click("All done at Cabinet")
   expect tally(tab) == ["1", "0", "4 of 27"]
   expect ready_stations(tab) == ["Cabinet"] and not tab.is_visible("All done at Cabinet")
@@ -25,7 +17,7 @@ test "one press ticks off a station, and nothing else" {
 }
 
 test "one Undo takes back the press and leaves earlier ticks, after a reload or in another tab" {
-  first = start_with_gap(5)
+  first = start_with(gap: 5)
   first.click("Fetch Tub cradle at Drum")
   for _ in 0..3 { first.press("n") }
   for button in ["Swap Tub cradle at Drum", "All done at Drum"] { first.click(button) }
@@ -40,7 +32,7 @@ test "one Undo takes back the press and leaves earlier ticks, after a reload or 
 }
 
 test "a step from the press can be unticked by itself, which brings the button back" {
-  tab = start_with_gap(5, beats: 1)
+  tab = start_with(gap: 5, beats: 1)
   for button in ["All done at Cabinet", "Swap Side panels at Cabinet"] { tab.click(button) }
   expect tally(tab)[2] == "3 of 27"
   tab.click("All done at Cabinet")
@@ -52,7 +44,7 @@ test "a step from the press can be unticked by itself, which brings the button b
 }
 
 test "a press frees a held line, and the beat that was held stays in the report" {
-  tab = start_with_gap(1, beats: 2)
+  tab = start_with(gap: 1, beats: 2)
   tab.click("All done at Cabinet")
   expect tab.texts(css(".prompt strong")) == ["Clear to move"]
   tab.click("Next beat")
@@ -68,7 +60,7 @@ test "a press frees a held line, and the beat that was held stays in the report"
 }
 
 test "a setter moves on after a press, and Undo brings them back" {
-  tab = start_with(1, 5, beats: 3)
+  tab = start_with(gap: 5, setters: 1, beats: 3)
   tab.click("All done at Cabinet")
   expect places(tab) == "Suspension Setter 1 Drum Waiting"
   tab.click("All done at Suspension")
@@ -78,7 +70,7 @@ test "a setter moves on after a press, and Undo brings them back" {
 }
 
 test "seven presses and 11 beats complete the sample" {
-  tab = start_with_gap(2)
+  tab = start_with(gap: 2)
   for station in [
     "Cabinet", "Suspension", "Drum", "Motor", "Plumbing", "Door", "Controls", "Final test",
   ] {
@@ -94,7 +86,7 @@ test "seven presses and 11 beats complete the sample" {
 }
 
 test "the keyboard keeps its place on the card, and an abandoned press is warned of" {
-  tab = start_with_gap(5, beats: 1)
+  tab = start_with(gap: 5, beats: 1)
   tab.press_in("All done at Cabinet", each("enter", "space"))
   expect tab.texts(css("article:focus h3")) == ["Cabinet"]
   for button in ["Abandon", "Abandon it"] { tab.click(button) }
@@ -105,7 +97,7 @@ test "the keyboard keeps its place on the card, and an abandoned press is warned
 }
 
 test "a press takes over a rehearsal, and Play still completes it" {
-  tab = plan_with(1, 5)
+  tab = plan_with(gap: 5, setters: 1)
   for button in ["Line", "Watch a rehearsal"] { tab.click(button) }
   while tally(tab)[0] == "0" { wait(100ms) }
   tab.click("All done at Cabinet")
@@ -121,7 +113,7 @@ test "at a station with an old unit or no setter, a press ticks just the fetchin
   (beats, reason) =
     each((2, "The last old unit hasn't left yet."), (3, "This station is waiting for a setter."))
 
-  tab = start_with(1, 5, beats: beats)
+  tab = start_with(gap: 5, setters: 1, beats: beats)
   (button, before) = ("All done at Drum", places(tab))
   expect tab.attribute(button, "data-tip") == "Ticks only the fetching. {reason}"
   tab.press_in(button, "enter")
@@ -146,7 +138,7 @@ test "a dimmed button doesn't take over a rehearsal" {
 
 test "on a phone the button fits, and a press moves no other card" {
   set_time_limit(120s)
-  tab = start_with_gap(5, beats: 3)
+  tab = start_with(gap: 5, beats: 3)
   tab.resize(each(320, 360), 2400)
   expect not tab.overflows_horizontally(css("html, article"))
   next = tab.bounding_box("All done at Drum")

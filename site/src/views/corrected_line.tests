@@ -1,6 +1,6 @@
 // A changeover that's finished by its old steps leaves the line unlike the corrected setups.
 import test_tabs { BrowserTab, css }
-import ./helpers { complete, enter, import_csv, open_screen, planned_changes, start }
+import ./helpers { complete, enter, import_line, planned_changes, start, start_line }
 
 with test_tabs
 
@@ -74,20 +74,7 @@ test "a correction that's taken back before Close, or made after it, raises no d
   expect_named(tab, [])
 }
 
-fn import_rows(tab: BrowserTab, models: Str, rows: [Text]) {
-  tab.click("Setups")
-  import_csv(tab, "Station,Kind,Item,Seconds,{models}\n{rows.join("\n")}")
-  tab.click("Line")
-}
-
 const planned: List<Text> = ["Drum,Setting,Torque,5,1,2", "Door,Part,Trim,5,x,y"]
-
-fn start_planned() -> BrowserTab {
-  tab = open_screen("Line")
-  import_rows(tab, "A,B", planned)
-  tab.click("Start changeover")
-  tab
-}
 
 // The first two call for the plan's changes, and the rest don't.
 const edited: List<List<Text>> = [
@@ -106,23 +93,23 @@ test "the next Start waits for just what Line listed as a complete changeover wa
   set_time_limit(120s)
   at = each(0..edited.size)
   is_completed = each(true, false)
-  tab = start_planned()
+  tab = start_line("A,B", planned)
   if is_completed { complete(tab) } else { tab.press("n") }
-  import_rows(tab, "A,B", edited[at])
+  import_line(tab, "A,B", edited[at])
   listed = items_listed(tab)
   expect listed.is_empty() == (at < 2)
   ending: List<Text> = if is_completed { ["Close changeover"] } else { ["Abandon", "Abandon it"] }
   for button in ending { tab.click(button) }
 
   // Whatever the setups say now has no part in it.
-  import_rows(tab, "B,A", edited[(at + 3) % edited.size])
+  import_line(tab, "B,A", edited[(at + 3) % edited.size])
   expect_named(tab, if is_completed { listed } else { [] })
 }
 
 test "a tab that's missed a correction, or its taking back, can't close by what it shows" {
   set_time_limit(120s)
   is_corrected = each(true, false)
-  tab = start_planned()
+  tab = start_line("A,B", planned)
   complete(tab)
   before = tab.stored(:unsent, "draft") else panic("it wasn't saved")
   after = before.replace("\"y\"", "\"z\"")
@@ -137,8 +124,8 @@ test "a tab that's missed a correction, or its taking back, can't close by what 
 }
 
 test "the corrected items show beside another model and an abandoned changeover's changes" {
-  tab = start_planned()
-  import_rows(tab, "A,B", ["Drum,Setting,Torque,5,1,2", "Door,Part,Trim,5,x,z"])
+  tab = start_line("A,B", planned)
+  import_line(tab, "A,B", ["Drum,Setting,Torque,5,1,2", "Door,Part,Trim,5,x,z"])
   finish(tab)
   for button in [
     box,
@@ -161,16 +148,14 @@ test "the corrected items show beside another model and an abandoned changeover'
 }
 
 test "no correction is kept if Line listed none because the old model was gone" {
-  tab = start_planned()
-  import_rows(tab, "X,B", ["Drum,Setting,Torque,5,7,8"])
+  tab = start_line("A,B", planned)
+  import_line(tab, "X,B", ["Drum,Setting,Torque,5,7,8"])
   finish(tab)
   expect_named(tab, [])
 }
 
 test "the sample's values aren't kept as corrections when the setups can't be read" {
-  tab = open_screen("Line")
-  import_rows(tab, "Brook 7 kg,Cascade 9 kg", planned)
-  tab.click("Start changeover")
+  tab = start_line("Brook 7 kg,Cascade 9 kg", planned)
   saved = tab.stored(:unsent, "draft")
   tab.store(:unsent, "draft", "[oops")
   finish(tab)

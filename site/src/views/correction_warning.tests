@@ -1,5 +1,5 @@
 import test_tabs { BrowserTab, css, open_tab }
-import ./helpers { enter, import_csv, open_screen, start, tally }
+import ./helpers { drum, enter, import_line, open_screen, start, start_line, tally }
 
 with test_tabs
 
@@ -48,33 +48,20 @@ test "a model's name, seconds, the gap and other models raise nothing, but a rem
     and listed(line).is_empty()
 }
 
-fn import_drum(tab: BrowserTab, models: Str, torques: Str) {
-  tab.click("Setups")
-  import_csv(tab, "Station,Kind,Item,Seconds,{models}\nDrum,Setting,Torque,5,{torques}")
-  tab.click("Line")
-}
-
-fn start_drum(models: Str) -> BrowserTab {
-  tab = open_tab("/")
-  import_drum(tab, models, "1,2")
-  tab.click("Start changeover")
-  tab
-}
-
 test "models that are gone are named, and are found again if they're imported" {
-  tab = start_drum("A,B")
+  tab = start_line("A,B", drum)
   for (models, subject) in [("X,B", "A is"), ("A,X", "B is"), ("X,Y", "A and B are")] {
-    import_drum(tab, models, "7,8")
+    import_line(tab, models, ["Drum,Setting,Torque,5,7,8"])
     expect warning(tab).starts_with("{subject} gone from the setups") and listed(tab).is_empty()
   }
 
-  import_drum(tab, "X,B,A", "7,2,1")
+  import_line(tab, "X,B,A", ["Drum,Setting,Torque,5,7,2,1"])
   expect warning(tab) == ""
 }
 
 test "the old model is still gone if the new one takes its name" {
-  tab = start_drum("A,B")
-  import_drum(tab, "X,B", "1,2")
+  tab = start_line("A,B", drum)
+  import_line(tab, "X,B", drum)
   for button in ["Setups", "Add or rename models"] { tab.click(button) }
   enter(tab, "Name of model B", "A")
   for button in ["Done", "Line"] { tab.click(button) }
@@ -82,8 +69,8 @@ test "the old model is still gone if the new one takes its name" {
 }
 
 test "the steps stay as planned and beats go on, with the warning up until it's closed" {
-  tab = start_drum("A,B")
-  import_drum(tab, "A,B", "1,3")
+  tab = start_line("A,B", drum)
+  import_line(tab, "A,B", ["Drum,Setting,Torque,5,1,3"])
   tab.click("Next beat")
   expect tab.texts(css(".words")) == ["Set Torque 1 → 2"]
   for button in ["Set Torque at Drum", "Next beat", "Next beat", "Next beat", "Close changeover"] {
@@ -95,18 +82,18 @@ test "the steps stay as planned and beats go on, with the warning up until it's 
 }
 
 test "a changeover that was saved without the old model's id finds that by name" {
-  tab = start_drum("A,B")
+  tab = start_line("A,B", drum)
   saved = tab.stored(:unsent, "logbook") else panic("it wasn't saved")
   expect saved.contains("outgoing_id")
   tab.store(:unsent, "logbook", saved.replace("outgoing_id", "unknown"))
   tab.reload()
   expect warning(tab) == ""
-  import_drum(tab, "B,A", "3,1")
+  import_line(tab, "B,A", ["Drum,Setting,Torque,5,3,1"])
   expect listed(tab) == ["Drum, Torque: 3"]
 }
 
 test "the sample's values aren't given as corrections when the setups can't be read" {
-  tab = start_drum("Brook 7 kg,Cascade 9 kg")
+  tab = start_line("Brook 7 kg,Cascade 9 kg", drum)
   tab.store(:unsent, "draft", "[oops")
   tab.reload()
   expect warning(tab) == "The saved setups couldn't be read, so this is the sample line."
@@ -115,7 +102,7 @@ test "the sample's values aren't given as corrections when the setups can't be r
 test "a rehearsal isn't shown the corrections to another tab's real changeover" {
   practice = open_tab("/")
   practice.click("Watch a rehearsal")
-  import_drum(start_drum("A,B"), "A,B", "1,3")
+  import_line(start_line("A,B", drum), "A,B", ["Drum,Setting,Torque,5,1,3"])
   expect warning(practice) == ""
   practice.click("End rehearsal")
   expect listed(practice) == ["Drum, Torque: 3"]

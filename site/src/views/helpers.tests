@@ -27,15 +27,16 @@ pub fn enter(tab: BrowserTab, field: Str, text: Str) {
   tab.press("enter")
 }
 
-pub fn plan_with(setters: Int, gap: Int) -> BrowserTab {
+// Opens the sample's Plan. With no number of setters, every station has its own crew.
+pub fn plan_with(gap: Int = 2, setters: Int? = none) -> BrowserTab {
   tab = open_screen("Plan")
-  enter(tab, "Setters", "{setters}")
+  if setters is some(count) { enter(tab, "Setters", "{count}") }
   enter(tab, "Empty slots", "{gap}")
   tab
 }
 
-pub fn start_with(setters: Int, gap: Int, beats: Int = 0) -> BrowserTab {
-  tab = plan_with(setters, gap)
+pub fn start_with(gap: Int = 2, setters: Int? = none, beats: Int = 0) -> BrowserTab {
+  tab = plan_with(gap: gap, setters: setters)
   for button in ["Line", "Start changeover"] { tab.click(button) }
   for _ in 0..beats { tab.press("n") }
   tab
@@ -67,6 +68,25 @@ pub fn choose_csv(tab: BrowserTab, contents: [u8]) {
 pub fn import_csv(tab: BrowserTab, contents: [u8]) {
   choose_csv(tab, contents)
   tab.click("Replace them")
+}
+
+// These are rows for `import_line`. Packing has nothing to change, and Drum has one setting.
+pub const packing: List<Text> = ["Packing"]
+pub const drum: List<Text> = ["Drum,Setting,Torque,5,1,2"]
+
+// Replaces the setups, and goes to Line. `models` is the end of the first row, as in "A,B".
+pub fn import_line(tab: BrowserTab, models: Str, rows: [Text]) {
+  tab.click("Setups")
+  import_csv(tab, "Station,Kind,Item,Seconds,{models}\n{rows.join("\n")}")
+  tab.click("Line")
+}
+
+// Imports a line in a new tab, and starts to change over from its first model to its second.
+pub fn start_line(models: Str, rows: [Text]) -> BrowserTab {
+  tab = open_tab("/")
+  import_line(tab, models, rows)
+  tab.click("Start changeover")
+  tab
 }
 
 // Takes the open changeover to its end with no held beat, and leaves it open.

@@ -1,5 +1,5 @@
 import test_tabs { BrowserTab, css }
-import ./helpers { enter, import_csv, open_screen, planned_changes, tally }
+import ./helpers { enter, import_line, open_screen, packing, planned_changes, start_line, tally }
 
 with test_tabs
 
@@ -87,18 +87,6 @@ test "a model's long name leaves room for the items' names" {
   expect tab.bounding_box("Name of Side panels").width > 120.0
 }
 
-fn import_models(tab: BrowserTab, names: Str) {
-  import_csv(tab, "Station,Kind,Item,Seconds,{names}\nPacking")
-}
-
-// Starts to change over from A to B, and goes back to the setups.
-fn start_a_to_b() -> BrowserTab {
-  tab = open_screen("Setups")
-  import_models(tab, "A,B,C")
-  for button in ["Line", "Start changeover", "Setups"] { tab.click(button) }
-  tab
-}
-
 // Returns the title of the changeover that's offered next.
 fn finish(tab: BrowserTab) -> Text {
   tab.click("Line")
@@ -108,8 +96,8 @@ fn finish(tab: BrowserTab) -> Text {
 }
 
 test "the next changeover starts from the new model, even if another has taken its name" {
-  tab = start_a_to_b()
-  tab.click("Add or rename models")
+  tab = start_line("A,B,C", packing)
+  for button in ["Setups", "Add or rename models"] { tab.click(button) }
   enter(tab, "Name of model B", "B 2027")
   if each(false, true) { enter(tab, "Name of model C", "B") }
   tab.click("Done")
@@ -117,28 +105,29 @@ test "the next changeover starts from the new model, even if another has taken i
 }
 
 test "the next changeover starts from the new model, even if it's been imported in another column" {
-  tab = start_a_to_b()
-  if each(false, true) { import_models(tab, "X,Y") }
-  import_models(tab, "A,C,B")
+  tab = start_line("A,B,C", packing)
+  if each(false, true) { import_line(tab, "X,Y", packing) }
+  import_line(tab, "A,C,B", packing)
   expect finish(tab) == "B → C"
 }
 
 test "if the new model has gone from the setups, no other is mistaken for it" {
-  tab = start_a_to_b()
+  tab = start_line("A,B,C", packing)
+  tab.click("Setups")
   if each(false, true) { tab.click("Undo") }
-  import_models(tab, "X,Y,Z")
+  import_line(tab, "X,Y,Z", packing)
   expect finish(tab) == "X → Y"
   expect tab.is_visible("The line now builds B, which is no longer in the setups.")
 }
 
 test "an abandoned changeover leaves the models as they were" {
-  tab = start_a_to_b()
-  for button in ["Line", "Next beat", "Abandon", "Abandon it"] { tab.click(button) }
+  tab = start_line("A,B,C", packing)
+  for button in ["Next beat", "Abandon", "Abandon it"] { tab.click(button) }
   expect tab.texts(css("h1")) == ["A → B"] and tab.is_visible("Start changeover")
 }
 
 test "a changeover that was saved without its model's id still finds that by name" {
-  tab = start_a_to_b()
+  tab = start_line("A,B,C", packing)
   saved = tab.stored(:unsent, "logbook") else panic("it wasn't saved")
   expect saved.contains("incoming_id")
   tab.store(:unsent, "logbook", saved.replace("incoming_id", "unknown"))
@@ -147,9 +136,7 @@ test "a changeover that was saved without its model's id still finds that by nam
 }
 
 test "closing a changeover doesn't put the sample in place of setups that can't be read" {
-  tab = open_screen("Setups")
-  import_models(tab, "A,Cascade 9 kg")
-  for button in ["Line", "Start changeover"] { tab.click(button) }
+  tab = start_line("A,Cascade 9 kg", packing)
   tab.store(:unsent, "draft", "[oops")
   tab.reload()
   _ = finish(tab)

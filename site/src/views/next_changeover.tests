@@ -1,6 +1,6 @@
 // A plan is right only if every station is set up for the model that it changes from.
-import test_tabs { BrowserTab, css, open_tab }
-import ./helpers { enter, import_csv, open_screen, ready_cabinet, start, tally }
+import test_tabs { BrowserTab, css }
+import ./helpers { enter, import_line, open_screen, ready_cabinet, start, start_line, tally }
 
 with test_tabs
 
@@ -19,11 +19,7 @@ test "a station that an abandoned changeover has changed isn't passed over in si
   ]
 }
 
-const setups_csv = """
-  Station,Kind,Item,Seconds,A,B,C
-  Drum,Setting,Torque,5,a,b,c
-  Door,Setting,Force,5,a,b,c
-  """
+const two_stations: List<Text> = ["Drum,Setting,Torque,5,a,b,c", "Door,Setting,Force,5,a,b,c"]
 
 const whole_changeover: List<Text> = [
   "Next beat", "Set Torque at Drum", "Next beat", "Set Force at Door", "Next beat", "Next beat",
@@ -40,9 +36,7 @@ test "there's a warning to confirm whenever the line isn't as the plan takes it 
   presses = whole_changeover[..each(1, 2, 6, 7)]
   afterward = each(Afterward.nothing, :undo, :swap, :choose_third, :import_again)
   is_complete = presses == whole_changeover
-  tab = open_screen("Setups")
-  import_csv(tab, setups_csv)
-  for button in ["Line", "Start changeover"] { tab.click(button) }
+  tab = start_line("A,B,C", two_stations)
   for button in presses { tab.click(button) }
   ending: List<Text> = if is_complete { ["Close changeover"] } else { ["Abandon", "Abandon it"] }
   for button in ending + ["Setups"] { tab.click(button) }
@@ -51,7 +45,7 @@ test "there's a warning to confirm whenever the line isn't as the plan takes it 
     :undo => tab.click("Undo")
     :swap => tab.click("Swap the models")
     :choose_third => tab.type("Change from", "C")
-    :import_again => import_csv(tab, setups_csv)
+    :import_again => import_line(tab, "A,B,C", two_stations)
   }
 
   // These stations are now set up for B. An abandoned changeover's always have to be checked.
@@ -103,12 +97,7 @@ test "the warning lists what was changed, and not what was only fetched" {
 }
 
 test "changes are listed as their plans had them, oldest changeover first, in the line's order" {
-  tab = open_screen("Setups")
-  import_csv(
-    tab,
-    "Station,Kind,Item,Seconds,A,B\nDrum,Setting,Torque,5,,b\nDoor,Setting,Force,5,a,",
-  )
-  for button in ["Line", "Start changeover"] { tab.click(button) }
+  tab = start_line("A,B", ["Drum,Setting,Torque,5,,b", "Door,Setting,Force,5,a,"])
   abandon_after(tab, ["Next beat", "Next beat", "Turn off Force at Door", "Set Torque at Drum"])
   tab.click("Setups")
   enter(tab, "Torque for B", "c")

@@ -1,6 +1,8 @@
 // The next changeover has to start from the model that the open one leaves the line building.
 import test_tabs { BrowserTab, css }
-import ./helpers { complete, enter, import_csv, open_screen, planned_changes, start }
+import ./helpers {
+  complete, enter, import_line, open_screen, packing, planned_changes, start, start_line,
+}
 
 with test_tabs
 
@@ -35,18 +37,6 @@ test "Plan warns of the model that the open changeover leaves on the line, on pa
   expect planned_changes(tab).size == 17 and warning(tab).is_empty()
 }
 
-fn import_models(tab: BrowserTab, names: Str) {
-  tab.click("Setups")
-  import_csv(tab, "Station,Kind,Item,Seconds,{names}\nPacking")
-}
-
-fn start_a_to_b() -> BrowserTab {
-  tab = open_screen("Setups")
-  import_models(tab, "A,B,C,D")
-  for button in ["Line", "Start changeover"] { tab.click(button) }
-  tab
-}
-
 fn rename(tab: BrowserTab, pairs: [(Str, Str)]) {
   for button in ["Setups", "Add or rename models"] { tab.click(button) }
   for (from, to) in pairs { enter(tab, "Name of model {from}", to) }
@@ -55,7 +45,7 @@ fn rename(tab: BrowserTab, pairs: [(Str, Str)]) {
 
 test "for every pair of models, Plan warns unless it's the open changeover's or follows it" {
   set_time_limit(120s)
-  tab = start_a_to_b()
+  tab = start_line("A,B,C,D", packing)
   if each(false, true) { complete(tab) }
 
   // These are in the order of the import, so the open changeover is from the first to the second.
@@ -78,16 +68,16 @@ test "for every pair of models, Plan warns unless it's the open changeover's or 
 }
 
 test "models that are imported again are the same ones, and one that's gone is still named" {
-  tab = start_a_to_b()
+  tab = start_line("A,B,C,D", packing)
   for (models, is_warned) in [("X,Y", true), ("A,B", false), ("B,X", false), ("A,X,B", true)] {
-    import_models(tab, models)
+    import_line(tab, models, packing)
     expect warning(tab) == if is_warned { about("B") } else { [] }
   }
 }
 
 test "a model that takes the name of one that's gone doesn't become it" {
-  tab = start_a_to_b()
-  import_models(tab, each("A,C", "C,A"))
+  tab = start_line("A,B,C,D", packing)
+  import_line(tab, each("A,C", "C,A"), packing)
   rename(tab, [("C", "B")])
   expect warning(tab) == about("B")
 }

@@ -90,7 +90,7 @@ test "a report's times go by the beat that its changeover started with" {
 fn waits(tab: BrowserTab) -> Text { tab.texts(css(".waits td")).join(" ") }
 
 fn rehearse_with(setters: Int, gap: Int) -> BrowserTab {
-  tab = plan_with(setters, gap)
+  tab = plan_with(gap: gap, setters: setters)
   for button in ["Line", "Watch a rehearsal"] { tab.click(button) }
   wait(1m)
   tab.click("See the report")
@@ -112,14 +112,14 @@ test "waits are listed even if nothing was held" {
 }
 
 test "with setters, the report says so if nothing waited, and the download still has the column" {
-  tab = start_with(3, 2, beats: 2)
+  tab = start_with(gap: 2, setters: 3, beats: 2)
   for button in ["Report", "Download"] { tab.click(button) }
   expect tab.is_visible("No beat left a station waiting.")
   expect tab.downloads()[0].text().lines()[1] == "Cabinet,0,0,,0"
 }
 
 test "a station that was kept waiting is still charged with its hold" {
-  tab = start_with(1, 2, beats: 2)
+  tab = start_with(gap: 2, setters: 1, beats: 2)
   for verb in ["Fetch", "Swap"] { tab.click("{verb} Base pallet nest at Cabinet") }
   send_first_setter(tab, "Cabinet", "Suspension")
   tab.click("Hold a beat")
@@ -136,7 +136,7 @@ test "a station that was kept waiting is still charged with its hold" {
 
 test "the timeline marks just the beats that left a station waiting" {
   set_time_limit(120s)
-  tab = start_with(1, 2, beats: 3)
+  tab = start_with(gap: 2, setters: 1, beats: 3)
   send_first_setter(tab, "Cabinet", "Suspension")
   tab.press("n")
   send_first_setter(tab, "Suspension", "Cabinet")

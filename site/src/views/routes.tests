@@ -1,4 +1,4 @@
-import test_tabs { BrowserTab, css, open_tab }
+import test_tabs { BrowserTab, css }
 import ./helpers { enter, import_csv, open_screen, plan_with }
 
 with test_tabs
@@ -12,7 +12,7 @@ fn holds(tab: BrowserTab) -> List<Text> {
 fn fewest(tab: BrowserTab) -> List<Text> { tab.texts(css(".fewest strong")) }
 
 test "one setter goes down the whole line, and holds it where crews wouldn't" {
-  tab = plan_with(1, 5)
+  tab = plan_with(gap: 5, setters: 1)
   expect holds(tab) == ["6. Door", "Will hold 2 beats", "8. Final test", "Will hold 2 beats"]
   expect tab.is_visible("Expect the line to be held for 4 beats. A gap of 9 would keep it moving.")
   expect fewest(tab) == ["2 setters"]
@@ -31,7 +31,7 @@ test "one setter goes down the whole line, and holds it where crews wouldn't" {
 
 test "two setters share the line, and their routes are printed" {
   set_time_limit(120s)
-  tab = plan_with(2, 5)
+  tab = plan_with(gap: 5, setters: 2)
   expect holds(tab).is_empty()
   tab.set_printing(true)
   expect routes(tab) == [
@@ -48,12 +48,12 @@ test "two setters share the line, and their routes are printed" {
 }
 
 test "a setter with no work is spare" {
-  shown = routes(plan_with(3, 2))
+  shown = routes(plan_with(gap: 2, setters: 3))
   expect shown[shown.size - 2..] == ["Setter 3", "Spare"] and shown.find("Spare") == shown.size - 1
 }
 
 test "a station whose change takes no time is on a route" {
-  tab = plan_with(2, 3)
+  tab = plan_with(gap: 3, setters: 2)
   tab.click("Setups")
   import_csv(tab, """
     Station,Kind,Item,Seconds,Old,New
@@ -72,7 +72,7 @@ test "a station whose change takes no time is on a route" {
 }
 
 test "Plan says when 20 setters aren't enough, and follows another tab's setups" {
-  tab = plan_with(20, 30)
+  tab = plan_with(gap: 30, setters: 20)
   other = open_screen("Setups")
   rows = List.filled_by(21, at => "\nS{at},Setting,X,1800,1,2")
   import_csv(other, "Station,Kind,Item,Seconds,Old,New{rows.join("")}")
@@ -97,7 +97,7 @@ test "Setters refuses anything but a whole number from 1 to 20, and keeps what w
 }
 
 test "blanking Setters brings back a crew at every station" {
-  tab = plan_with(1, 2)
+  tab = plan_with(gap: 2, setters: 1)
   enter(tab, "Setters", each("", " "))
   expect tab.texts(css(".bars strong")) == ["13", "8", "6", "5", "5", "6", "7", "8"]
   expect tab.count(css(".routes, .fewest")) == 0

@@ -10,7 +10,7 @@ fn lock_reason(tab: BrowserTab, step: Str) -> Text? {
 }
 
 test "a setter goes on to the earliest waiting station, and Undo brings them back" {
-  tab = start_with(1, 5, beats: 3)
+  tab = start_with(gap: 5, setters: 1, beats: 3)
   expect places(tab) == "Cabinet Setter 1 Suspension Waiting Drum Waiting"
   expect lock_reason(tab, "Swap Dampers at Suspension") == "Fetch it first."
   tab.click("Fetch Dampers at Suspension")
@@ -29,7 +29,7 @@ test "a setter goes on to the earliest waiting station, and Undo brings them bac
 }
 
 test "the station that a setter is sent from keeps its ticks and waits, and the prompt says so" {
-  tab = start_with(1, 2, beats: 2)
+  tab = start_with(gap: 2, setters: 1, beats: 2)
   for verb in ["Fetch", "Swap"] { tab.click("{verb} Base pallet nest at Cabinet") }
   expect tab.texts(css(".prompt strong")) == ["Cabinet has 2 steps left"]
   send_first_setter(tab, "Cabinet", "Suspension")
@@ -43,7 +43,7 @@ test "the station that a setter is sent from keeps its ticks and waits, and the 
 }
 
 test "an untick takes nobody off their work, and Undo takes back just a send" {
-  tab = start_with(1, 5, beats: 2)
+  tab = start_with(gap: 5, setters: 1, beats: 2)
   ready_cabinet(tab)
   tab.click("Swap Side panels at Cabinet")
   expect places(tab) == "Cabinet Waiting Suspension Setter 1"
@@ -56,7 +56,7 @@ test "an untick takes nobody off their work, and Undo takes back just a send" {
 }
 
 test "an untick takes a free setter straight back" {
-  tab = start_with(2, 5, beats: 2)
+  tab = start_with(gap: 5, setters: 2, beats: 2)
   ready_cabinet(tab)
   expect tab.texts(css(".free")) == ["Setter 1 is free", "Setter 1 is free"]
   tab.click("Swap Side panels at Cabinet")
@@ -65,12 +65,12 @@ test "an untick takes a free setter straight back" {
 }
 
 test "every setter is free until the first beat" {
-  tab = start_with(3, 2)
+  tab = start_with(gap: 2, setters: 3)
   expect places(tab) == "" and tab.texts(css(".free"))[0] == "Setters 1, 2 and 3 are free"
 }
 
 test "a send takes over a rehearsal, and Play still completes it" {
-  tab = plan_with(1, 5)
+  tab = plan_with(gap: 5, setters: 1)
   for button in ["Line", "Watch a rehearsal"] { tab.click(button) }
   for _ in 0..3 { tab.click("Next beat") }
   tab.click("Play")
@@ -83,7 +83,7 @@ test "a send takes over a rehearsal, and Play still completes it" {
 }
 
 test "a send isn't recorded by a tab that has missed another's save" {
-  tab = start_with(1, 5, beats: 3)
+  tab = start_with(gap: 5, setters: 1, beats: 3)
   unseen = tab.stored(:unsent, "logbook")
   tab.click("Undo")
   tab.store(:unsent, "logbook", unseen, is_heard: false)
@@ -92,7 +92,7 @@ test "a send isn't recorded by a tab that has missed another's save" {
 }
 
 test "the keyboard can send a setter, and keeps its place" {
-  tab = start_with(2, 5, beats: 3)
+  tab = start_with(gap: 5, setters: 2, beats: 3)
   tab.press_in("Send a setter to Drum", "enter")
   for key in ["n", "down", "enter"] { tab.press(key) }
   expect places(tab) == "Cabinet Setter 1 Suspension Waiting Drum Setter 2"
@@ -104,7 +104,7 @@ test "the keyboard can send a setter, and keeps its place" {
 
 test "on a phone, every screen fits, and the beat's button stays put when a station has to wait" {
   set_time_limit(120s)
-  tab = start_with(1, 2, beats: 3)
+  tab = start_with(gap: 2, setters: 1, beats: 3)
   tab.resize(360, 1600)
   top = tab.bounding_box("Hold a beat").y
   send_first_setter(tab, "Cabinet", "Suspension")

@@ -1,4 +1,4 @@
-import test_tabs { BrowserTab, css, open_tab }
+import test_tabs { BrowserTab, css }
 import ./helpers { enter, import_csv, open_screen, planned_changes, start }
 
 with test_tabs

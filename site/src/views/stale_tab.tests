@@ -1,6 +1,6 @@
 // A tab that's been frozen can miss what another has saved, and go on showing what it had.
 import test_tabs { css, open_tab }
-import ./helpers { enter, import_csv, open_screen, start, tally }
+import ./helpers { drum, enter, import_line, open_screen, start, tally }
 
 with test_tabs
 
@@ -39,9 +39,8 @@ test "no press changes a changeover that the tab wasn't showing" {
 
   unseen = elsewhere.stored(:unsent, "logbook")
 
-  tab = open_screen("Setups")
-  import_csv(tab, "Station,Kind,Item,Seconds,A,B\nDrum,Setting,Torque,5,1,2")
-  tab.click("Line")
+  tab = open_tab("/")
+  import_line(tab, "A,B", drum)
   for button in line_presses[..at].flat_map(buttons => buttons) { tab.click(button) }
   draft = tab.stored(:unsent, "draft")
   tab.store(:unsent, "logbook", unseen, is_heard: false)
