@@ -1,5 +1,5 @@
 import test_tabs { css, open_tab, wait }
-import ./views/helpers { drum, enter, start, start_line, tally }
+import ./views/helpers { damage_stored, drum, enter, start, start_line, tally }
 
 with test_tabs
 
@@ -41,7 +41,7 @@ test "every screen fits a phone, where the line scrolls to follow the gap" {
 
 test "damaged storage is reported, and the page still works" {
   tab = open_tab("/")
-  tab.store(:unsent, each("draft", "logbook"), "[oops")
+  damage_stored(tab, each("draft", "logbook"))
   tab.reload()
   expect tab.has_text(css(".alert"), "couldn't be read")
   tab.click("Start changeover")

@@ -1,6 +1,6 @@
 // Ticking off a whole station in one press.
 import test_tabs { BrowserTab, css, open_tab, wait }
-import ./helpers { places, plan_with, start_with, tally }
+import ./helpers { abandon, places, plan_with, start_with, tally, warning_items }
 
 with test_tabs
 
@@ -89,8 +89,8 @@ test "the keyboard keeps its place on the card, and an abandoned press is warned
   tab = start_with(gap: 5, beats: 1)
   tab.press_in("All done at Cabinet", each("enter", "space"))
   expect tab.texts(css("article:focus h3")) == ["Cabinet"]
-  for button in ["Abandon", "Abandon it"] { tab.click(button) }
-  expect tab.texts(css(".alert li")) == [
+  abandon(tab)
+  expect warning_items(tab) == [
     "Cabinet, Base pallet nest: PN-540 → PN-600",
     "Cabinet, Side panels: 540 mm white → 600 mm graphite",
   ]

@@ -1,10 +1,11 @@
 // A changeover that's finished by its old steps leaves the line unlike the corrected setups.
 import test_tabs { BrowserTab, css }
-import ./helpers { complete, enter, import_line, planned_changes, start, start_line }
+import ./helpers {
+  abandon, complete, complete_and_close, confirmation, damage_stored, edit_stored, enter,
+  import_line, planned_changes, start, start_line, warning_items,
+}
 
 with test_tabs
-
-const box = css(".confirmation input")
 
 fn set_nest(tab: BrowserTab, value: Str) {
   tab.click("Setups")
@@ -12,21 +13,16 @@ fn set_nest(tab: BrowserTab, value: Str) {
   tab.click("Line")
 }
 
-fn finish(tab: BrowserTab) {
-  complete(tab)
-  tab.click("Close changeover")
-}
-
 // With no items, there's no warning and no box. This ends on Line.
 fn expect_named(tab: BrowserTab, items: [Text]) {
   for screen in ["Plan", "Line"] {
     tab.click(screen)
-    expect tab.texts(css(".alert li")) == items
+    expect warning_items(tab) == items
     expect tab.is_visible(css(".alert")) == not items.is_empty()
     expect tab.has_text(css("main"), "setups were corrected during") == not items.is_empty()
   }
 
-  expect tab.is_visible(box) == not items.is_empty()
+  expect tab.is_visible(confirmation) == not items.is_empty()
   if items.is_empty() { return }
   tab.click("Start changeover")
   expect not tab.is_visible("Abandon")
@@ -38,7 +34,7 @@ test "a correction that's showing at Close is named before the next Start, whate
   set_time_limit(120s)
   tab = start()
   set_nest(tab, "PN-540")
-  finish(tab)
+  complete_and_close(tab)
   expect planned_changes(tab).size == 15
   expect tab.texts(css("h1")) == ["Plan for Cascade 9 kg → Brook 7 kg"]
   expect_named(tab, nest)
@@ -53,14 +49,12 @@ test "the correction is named until another changeover is complete" {
   set_time_limit(120s)
   tab = start()
   set_nest(tab, "PN-540")
-  finish(tab)
-  for button in [box, "Start changeover", "Next beat", "Abandon", "Abandon it"] {
-    tab.click(button)
-  }
-
+  complete_and_close(tab)
+  tab.click(confirmation)
+  abandon(tab, after: ["Start changeover", "Next beat"])
   expect_named(tab, nest)
-  for button in [box, "Start changeover"] { tab.click(button) }
-  finish(tab)
+  for button in [confirmation, "Start changeover"] { tab.click(button) }
+  complete_and_close(tab)
   expect_named(tab, [])
 }
 
@@ -68,7 +62,7 @@ test "a correction that's taken back before Close, or made after it, raises no d
   set_time_limit(120s)
   tab = start()
   for value in ["PN-540", "PN-600"] { set_nest(tab, value) }
-  finish(tab)
+  complete_and_close(tab)
   expect_named(tab, [])
   set_nest(tab, "PN-540")
   expect_named(tab, [])
@@ -86,7 +80,7 @@ const edited: List<List<Text>> = [
 ]
 
 fn items_listed(tab: BrowserTab) -> List<Text> {
-  tab.texts(css(".alert li")).map(line => "{line.cut(':').0}")
+  warning_items(tab).map(line => "{line.cut(':').0}")
 }
 
 test "the next Start waits for just what Line listed as a complete changeover was closed" {
@@ -98,8 +92,7 @@ test "the next Start waits for just what Line listed as a complete changeover wa
   import_line(tab, "A,B", edited[at])
   listed = items_listed(tab)
   expect listed.is_empty() == (at < 2)
-  ending: List<Text> = if is_completed { ["Close changeover"] } else { ["Abandon", "Abandon it"] }
-  for button in ending { tab.click(button) }
+  if is_completed { tab.click("Close changeover") } else { abandon(tab) }
 
   // Whatever the setups say now has no part in it.
   import_line(tab, "B,A", edited[(at + 3) % edited.size])
@@ -111,10 +104,8 @@ test "a tab that's missed a correction, or its taking back, can't close by what 
   is_corrected = each(true, false)
   tab = start_line("A,B", planned)
   complete(tab)
-  before = tab.stored(:unsent, "draft") else panic("it wasn't saved")
-  after = before.replace("\"y\"", "\"z\"")
-  tab.store(:unsent, "draft", if is_corrected { before } else { after })
-  tab.store(:unsent, "draft", if is_corrected { after } else { before }, is_heard: false)
+  edit_stored(tab, "draft", `"y"`, `"z"`, is_heard: not is_corrected)
+  if not is_corrected { edit_stored(tab, "draft", `"z"`, `"y"`, is_heard: false) }
   tab.click("Close changeover")
   expect tab.has_text(css(".toast"), "Another tab") and tab.is_visible("Close changeover")
   listed = items_listed(tab)
@@ -126,18 +117,9 @@ test "a tab that's missed a correction, or its taking back, can't close by what 
 test "the corrected items show beside another model and an abandoned changeover's changes" {
   tab = start_line("A,B", planned)
   import_line(tab, "A,B", ["Drum,Setting,Torque,5,1,2", "Door,Part,Trim,5,x,z"])
-  finish(tab)
-  for button in [
-    box,
-    "Start changeover",
-    "Next beat",
-    "All done at Drum",
-    "Abandon",
-    "Abandon it",
-  ] {
-    tab.click(button)
-  }
-
+  complete_and_close(tab)
+  tab.click(confirmation)
+  abandon(tab, after: ["Start changeover", "Next beat", "All done at Drum"])
   for button in ["Setups", "Swap the models", each("Plan", "Line")] { tab.click(button) }
   expect tab.texts(css(".alert :is(p, li)")) == [
     "The setups were corrected during the last complete changeover, at these items:",
@@ -150,15 +132,15 @@ test "the corrected items show beside another model and an abandoned changeover'
 test "no correction is kept if Line listed none because the old model was gone" {
   tab = start_line("A,B", planned)
   import_line(tab, "X,B", ["Drum,Setting,Torque,5,7,8"])
-  finish(tab)
+  complete_and_close(tab)
   expect_named(tab, [])
 }
 
 test "the sample's values aren't kept as corrections when the setups can't be read" {
   tab = start_line("Brook 7 kg,Cascade 9 kg", planned)
   saved = tab.stored(:unsent, "draft")
-  tab.store(:unsent, "draft", "[oops")
-  finish(tab)
+  damage_stored(tab, "draft")
+  complete_and_close(tab)
   tab.store(:unsent, "draft", saved)
   for button in ["Setups", "Swap the models"] { tab.click(button) }
   expect_named(tab, [])

@@ -1,11 +1,10 @@
-import test_tabs { BrowserTab, css, open_tab }
-import ./helpers { drum, enter, import_line, open_screen, start, start_line, tally }
+import test_tabs { css, open_tab }
+import ./helpers {
+  damage_stored, drum, edit_stored, enter, import_line, open_screen, start, start_line, tally,
+  warning_items, warnings,
+}
 
 with test_tabs
-
-fn warning(tab: BrowserTab) -> Text { tab.texts(css(".alert")).join(" ") }
-
-fn listed(tab: BrowserTab) -> List<Text> { tab.texts(css(".alert li")) }
 
 test "Line names each correction, for as long as the setups have it" {
   (line, setups) = (start(), open_screen("Setups"))
@@ -14,18 +13,18 @@ test "Line names each correction, for as long as the setups have it" {
   setups.click("Edit Cabinet")
   enter(setups, "Clinch force for Cascade 9 kg", "36 kN")
   for _ in 0..2 {
-    expect listed(line) == ["Cabinet, Clinch force: 36 kN", "Drum, Bolt torque: 32 Nm"]
-    expect warning(line).contains("Cascade 9 kg now needs") and tally(line)[2] == "0 of 27"
+    expect warning_items(line) == ["Cabinet, Clinch force: 36 kN", "Drum, Bolt torque: 32 Nm"]
+    expect warnings(line).contains("Cascade 9 kg now needs") and tally(line)[2] == "0 of 27"
     line.reload()
   }
 
   enter(setups, "Clinch force for Cascade 9 kg", "32 kN")
   setups.click("Edit Drum")
   enter(setups, "Bolt torque for Cascade 9 kg", "30 Nm")
-  expect warning(line) == ""
+  expect warnings(line) == ""
   setups.click("Edit Controls")
   enter(setups, "Wi-Fi module for Cascade 9 kg", "")
-  expect listed(line) == ["Controls, Wi-Fi module: Not used"]
+  expect warning_items(line) == ["Controls, Wi-Fi module: Not used"]
 }
 
 test "a model's name, seconds, the gap and other models raise nothing, but a removed model does" {
@@ -40,23 +39,24 @@ test "a model's name, seconds, the gap and other models raise nothing, but a rem
   setups.type("Change to", "Brook 7 kg Eco")
   setups.click("Edit Controls")
   enter(setups, "Firmware for Brook 7 kg Eco", "BR 4")
-  expect warning(line) == ""
+  expect warnings(line) == ""
   setups.click("Swap the models")
-  expect warning(line) == ""
+  expect warnings(line) == ""
   for button in ["Add or rename models", "Remove model Cascade"] { setups.click(button) }
-  expect warning(line).starts_with("Cascade 9 kg is gone from the setups")
-    and listed(line).is_empty()
+  expect warnings(line).starts_with("Cascade 9 kg is gone from the setups")
+    and warning_items(line).is_empty()
 }
 
 test "models that are gone are named, and are found again if they're imported" {
   tab = start_line("A,B", drum)
   for (models, subject) in [("X,B", "A is"), ("A,X", "B is"), ("X,Y", "A and B are")] {
     import_line(tab, models, ["Drum,Setting,Torque,5,7,8"])
-    expect warning(tab).starts_with("{subject} gone from the setups") and listed(tab).is_empty()
+    expect warnings(tab).starts_with("{subject} gone from the setups")
+      and warning_items(tab).is_empty()
   }
 
   import_line(tab, "X,B,A", ["Drum,Setting,Torque,5,7,2,1"])
-  expect warning(tab) == ""
+  expect warnings(tab) == ""
 }
 
 test "the old model is still gone if the new one takes its name" {
@@ -65,7 +65,7 @@ test "the old model is still gone if the new one takes its name" {
   for button in ["Setups", "Add or rename models"] { tab.click(button) }
   enter(tab, "Name of model B", "A")
   for button in ["Done", "Line"] { tab.click(button) }
-  expect warning(tab).starts_with("A is gone from the setups")
+  expect warnings(tab).starts_with("A is gone from the setups")
 }
 
 test "the steps stay as planned and beats go on, with the warning up until it's closed" {
@@ -74,36 +74,34 @@ test "the steps stay as planned and beats go on, with the warning up until it's 
   tab.click("Next beat")
   expect tab.texts(css(".words")) == ["Set Torque 1 → 2"]
   for button in ["Set Torque at Drum", "Next beat", "Next beat", "Next beat", "Close changeover"] {
-    expect listed(tab) == ["Drum, Torque: 3"]
+    expect warning_items(tab) == ["Drum, Torque: 3"]
     tab.click(button)
   }
 
-  expect listed(tab) == ["Drum, Torque"]
+  expect warning_items(tab) == ["Drum, Torque"]
 }
 
 test "a changeover that was saved without the old model's id finds that by name" {
   tab = start_line("A,B", drum)
-  saved = tab.stored(:unsent, "logbook") else panic("it wasn't saved")
-  expect saved.contains("outgoing_id")
-  tab.store(:unsent, "logbook", saved.replace("outgoing_id", "unknown"))
+  edit_stored(tab, "logbook", "outgoing_id", "unknown")
   tab.reload()
-  expect warning(tab) == ""
+  expect warnings(tab) == ""
   import_line(tab, "B,A", ["Drum,Setting,Torque,5,3,1"])
-  expect listed(tab) == ["Drum, Torque: 3"]
+  expect warning_items(tab) == ["Drum, Torque: 3"]
 }
 
 test "the sample's values aren't given as corrections when the setups can't be read" {
   tab = start_line("Brook 7 kg,Cascade 9 kg", drum)
-  tab.store(:unsent, "draft", "[oops")
+  damage_stored(tab, "draft")
   tab.reload()
-  expect warning(tab) == "The saved setups couldn't be read, so this is the sample line."
+  expect warnings(tab) == "The saved setups couldn't be read, so this is the sample line."
 }
 
 test "a rehearsal isn't shown the corrections to another tab's real changeover" {
   practice = open_tab("/")
   practice.click("Watch a rehearsal")
   import_line(start_line("A,B", drum), "A,B", ["Drum,Setting,Torque,5,1,3"])
-  expect warning(practice) == ""
+  expect warnings(practice) == ""
   practice.click("End rehearsal")
-  expect listed(practice) == ["Drum, Torque: 3"]
+  expect warning_items(practice) == ["Drum, Torque: 3"]
 }

@@ -1,6 +1,6 @@
 // The page's text can be in the right order and still be drawn backward, so these measure it.
 import test_tabs { BrowserTab, css }
-import ./helpers { import_csv, open_screen }
+import ./helpers { abandon, confirmation, import_csv, open_screen }
 
 with test_tabs
 
@@ -33,7 +33,7 @@ test "Hebrew and Arabic are drawn from old to new, and are exported as they came
   for button in ["Line", "Start changeover", "Next beat"] { tab.click(button) }
   expect_drawn(tab, "h1", "ישן", "חדש")
   expect_values_drawn(tab, ".phases > :last-child")
-  for button in ["All done at Drum", "Abandon", "Abandon it"] { tab.click(button) }
+  abandon(tab, after: ["All done at Drum"])
   for screen in ["Line", "Plan"] {
     tab.click(screen)
     expect_values_drawn(tab, ".alert")
@@ -89,7 +89,7 @@ test "every arrow has all of the old on its left and all of the new on its right
   tab.resize(width, 900)
   for button in ["Line", "Start changeover", "Next beat"] { tab.click(button) }
   expect_arrows(tab, [models] + pairs)
-  for button in ["All done at תוף", "Abandon", "Abandon it"] { tab.click(button) }
+  abandon(tab, after: ["All done at תוף"])
   expect_arrows(tab, [models] + pairs)
   tab.click("Plan")
   expect_arrows(tab, [models] + pairs + pairs)
@@ -97,9 +97,7 @@ test "every arrow has all of the old on its left and all of the new on its right
   expect_arrows(tab, [models])
 
   // An option can't be measured. Unicode draws an isolate whole, and apart from what's round it.
-  for button in ["Line", css(".confirmation input"), "Start changeover", "Report"] {
-    tab.click(button)
-  }
+  for button in ["Line", confirmation, "Start changeover", "Report"] { tab.click(button) }
 
   for number in 1..=2 {
     tab.type(css("select"), "{number}. \u{2066}{models.0}\u{2069} → \u{2066}{models.1}\u{2069}")

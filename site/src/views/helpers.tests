@@ -1,5 +1,8 @@
 import test_tabs { BrowserTab, css, open_tab }
 
+// This is the box that confirms a doubtful line before Start.
+pub const confirmation = css(".confirmation input")
+
 pub fn open_screen(name: Str) -> BrowserTab {
   tab = open_tab("/")
   tab.click(name)
@@ -14,6 +17,11 @@ pub fn start() -> BrowserTab {
 
 // Returns the beat, the beats held and the steps done.
 pub fn tally(tab: BrowserTab) -> List<Text> { tab.texts(css(".tally dd")) }
+
+// Returns the text of all the warnings on the screen.
+pub fn warnings(tab: BrowserTab) -> Text { tab.texts(css(".alert")).join(" ") }
+
+pub fn warning_items(tab: BrowserTab) -> List<Text> { tab.texts(css(".alert li")) }
 
 pub fn ready_cabinet(tab: BrowserTab) {
   for item in ["Base pallet nest", "Side panels"] {
@@ -96,3 +104,25 @@ pub fn complete(tab: BrowserTab) {
     if tab.is_visible(all_done) { tab.click(all_done) } else { tab.press("n") }
   }
 }
+
+pub fn complete_and_close(tab: BrowserTab) {
+  tab.click("Line")
+  complete(tab)
+  tab.click("Close changeover")
+}
+
+pub fn abandon(tab: BrowserTab, after: [Text] = []) {
+  for button in after + ["Abandon", "Abandon it"] { tab.click(button) }
+}
+
+// Edits the text in storage, as another tab or an earlier version might have written it. "draft"
+// has the setups, and "logbook" has the changeovers.
+pub fn edit_stored(tab: BrowserTab, key: Str, from: Str, to: Str, is_heard: Bool = true) {
+  saved = tab.stored(:unsent, key) else panic("it wasn't saved")
+  expect saved.contains(from)
+  tab.store(:unsent, key, saved.replace(from, to), is_heard: is_heard)
+}
+
+pub const unreadable = "[oops"
+
+pub fn damage_stored(tab: BrowserTab, key: Str) { tab.store(:unsent, key, unreadable) }

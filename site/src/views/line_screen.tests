@@ -1,5 +1,5 @@
 import test_tabs { css, open_tab, wait }
-import ./helpers { ready_cabinet, start, tally }
+import ./helpers { abandon, ready_cabinet, start, tally }
 
 with test_tabs
 
@@ -100,7 +100,8 @@ test "a late answer doesn't abandon a changeover that another tab has started si
   first.click("Abandon")
   wait(1m)
   second = open_tab("/")
-  for button in ["Abandon", "Abandon it", "Start changeover", "Next beat"] { second.click(button) }
+  abandon(second)
+  for button in ["Start changeover", "Next beat"] { second.click(button) }
   first.click("Abandon it")
   expect tally(second)[0] == "1"
 }

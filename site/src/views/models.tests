@@ -1,5 +1,8 @@
-import test_tabs { BrowserTab, css }
-import ./helpers { enter, import_line, open_screen, packing, planned_changes, start_line, tally }
+import test_tabs { css }
+import ./helpers {
+  abandon, complete_and_close, damage_stored, edit_stored, enter, import_line, open_screen, packing,
+  planned_changes, start_line, tally, unreadable,
+}
 
 with test_tabs
 
@@ -87,28 +90,22 @@ test "a model's long name leaves room for the items' names" {
   expect tab.bounding_box("Name of Side panels").width > 120.0
 }
 
-// Returns the title of the changeover that's offered next.
-fn finish(tab: BrowserTab) -> Text {
-  tab.click("Line")
-  for _ in 0..4 { tab.click("Next beat") }
-  tab.click("Close changeover")
-  tab.texts(css("h1"))[0]
-}
-
 test "the next changeover starts from the new model, even if another has taken its name" {
   tab = start_line("A,B,C", packing)
   for button in ["Setups", "Add or rename models"] { tab.click(button) }
   enter(tab, "Name of model B", "B 2027")
   if each(false, true) { enter(tab, "Name of model C", "B") }
   tab.click("Done")
-  expect finish(tab) == "B 2027 → A"
+  complete_and_close(tab)
+  expect tab.texts(css("h1")) == ["B 2027 → A"]
 }
 
 test "the next changeover starts from the new model, even if it's been imported in another column" {
   tab = start_line("A,B,C", packing)
   if each(false, true) { import_line(tab, "X,Y", packing) }
   import_line(tab, "A,C,B", packing)
-  expect finish(tab) == "B → C"
+  complete_and_close(tab)
+  expect tab.texts(css("h1")) == ["B → C"]
 }
 
 test "if the new model has gone from the setups, no other is mistaken for it" {
@@ -116,29 +113,29 @@ test "if the new model has gone from the setups, no other is mistaken for it" {
   tab.click("Setups")
   if each(false, true) { tab.click("Undo") }
   import_line(tab, "X,Y,Z", packing)
-  expect finish(tab) == "X → Y"
+  complete_and_close(tab)
+  expect tab.texts(css("h1")) == ["X → Y"]
   expect tab.is_visible("The line now builds B, which is no longer in the setups.")
 }
 
 test "an abandoned changeover leaves the models as they were" {
   tab = start_line("A,B,C", packing)
-  for button in ["Next beat", "Abandon", "Abandon it"] { tab.click(button) }
+  abandon(tab, after: ["Next beat"])
   expect tab.texts(css("h1")) == ["A → B"] and tab.is_visible("Start changeover")
 }
 
 test "a changeover that was saved without its model's id still finds that by name" {
   tab = start_line("A,B,C", packing)
-  saved = tab.stored(:unsent, "logbook") else panic("it wasn't saved")
-  expect saved.contains("incoming_id")
-  tab.store(:unsent, "logbook", saved.replace("incoming_id", "unknown"))
+  edit_stored(tab, "logbook", "incoming_id", "unknown")
   tab.reload()
-  expect finish(tab) == "B → A"
+  complete_and_close(tab)
+  expect tab.texts(css("h1")) == ["B → A"]
 }
 
 test "closing a changeover doesn't put the sample in place of setups that can't be read" {
   tab = start_line("A,Cascade 9 kg", packing)
-  tab.store(:unsent, "draft", "[oops")
+  damage_stored(tab, "draft")
   tab.reload()
-  _ = finish(tab)
-  expect tab.stored(:unsent, "draft") == "[oops"
+  complete_and_close(tab)
+  expect tab.stored(:unsent, "draft") == unreadable
 }

@@ -1,6 +1,9 @@
 // A plan is right only if every station is set up for the model that it changes from.
 import test_tabs { BrowserTab, css }
-import ./helpers { enter, import_line, open_screen, ready_cabinet, start, start_line, tally }
+import ./helpers {
+  abandon, complete_and_close, confirmation, enter, import_line, open_screen, ready_cabinet, start,
+  start_line, tally, warning_items, warnings,
+}
 
 with test_tabs
 
@@ -8,7 +11,8 @@ test "a station that an abandoned changeover has changed isn't passed over in si
   tab = start()
   tab.click("Next beat")
   ready_cabinet(tab)
-  for button in ["Abandon", "Abandon it", "Setups"] { tab.click(button) }
+  abandon(tab)
+  tab.click("Setups")
   tab.type("Change to", "Brook 7 kg Eco")
   tab.click("Line")
   expect tab.texts(css(".gantry small"))[0] == "No changes"
@@ -28,8 +32,6 @@ const whole_changeover: List<Text> = [
 
 type Afterward = nothing | undo | swap | choose_third | import_again
 
-const box = css(".confirmation input")
-
 fn has_started(tab: BrowserTab) -> Bool { tab.is_visible("Abandon") }
 
 test "there's a warning to confirm whenever the line isn't as the plan takes it to be" {
@@ -38,8 +40,8 @@ test "there's a warning to confirm whenever the line isn't as the plan takes it 
   is_complete = presses == whole_changeover
   tab = start_line("A,B,C", two_stations)
   for button in presses { tab.click(button) }
-  ending: List<Text> = if is_complete { ["Close changeover"] } else { ["Abandon", "Abandon it"] }
-  for button in ending + ["Setups"] { tab.click(button) }
+  if is_complete { tab.click("Close changeover") } else { abandon(tab) }
+  tab.click("Setups")
   match afterward {
     :nothing => {}
     :undo => tab.click("Undo")
@@ -55,29 +57,25 @@ test "there's a warning to confirm whenever the line isn't as the plan takes it 
   is_in_doubt = not changed.is_empty() and not (is_complete and is_from_b)
   for screen in ["Plan", "Line"] {
     tab.click(screen)
-    warning = tab.texts(css(".alert")).join("")
+    warning = warnings(tab)
     expect warning.is_empty() == not is_in_doubt
     expect warning.contains("left the line building B.") == (is_in_doubt and is_complete)
     expect warning.contains("changes at {changed.join(", ")}.") == (is_in_doubt and not is_complete)
   }
 
-  expect tab.is_visible(box) == is_in_doubt
+  expect tab.is_visible(confirmation) == is_in_doubt
   tab.click("Start changeover")
   expect has_started(tab) == not is_in_doubt
   if is_in_doubt {
-    for button in [box, "Start changeover"] { tab.click(button) }
+    for button in [confirmation, "Start changeover"] { tab.click(button) }
     expect has_started(tab)
   }
-}
-
-fn abandon_after(tab: BrowserTab, presses: [Text]) {
-  for button in presses + ["Abandon", "Abandon it"] { tab.click(button) }
 }
 
 // The side panels are fetched too, but not swapped.
 fn abandon_with_nest_swapped() -> BrowserTab {
   tab = start()
-  abandon_after(tab, [
+  abandon(tab, after: [
     "Fetch Base pallet nest at Cabinet",
     "Fetch Side panels at Cabinet",
     "Next beat",
@@ -92,13 +90,13 @@ test "the warning lists what was changed, and not what was only fetched" {
   tab.type("Change to", "Brook 7 kg Eco")
   for screen in ["Plan", "Line"] {
     tab.click(screen)
-    expect tab.texts(css(".alert li")) == ["Cabinet, Base pallet nest: PN-540 → PN-600"]
+    expect warning_items(tab) == ["Cabinet, Base pallet nest: PN-540 → PN-600"]
   }
 }
 
 test "changes are listed as their plans had them, oldest changeover first, in the line's order" {
   tab = start_line("A,B", ["Drum,Setting,Torque,5,,b", "Door,Setting,Force,5,a,"])
-  abandon_after(tab, ["Next beat", "Next beat", "Turn off Force at Door", "Set Torque at Drum"])
+  abandon(tab, after: ["Next beat", "Next beat", "Turn off Force at Door", "Set Torque at Drum"])
   tab.click("Setups")
   enter(tab, "Torque for B", "c")
   enter(tab, "Station name", "Tub")
@@ -107,10 +105,10 @@ test "changes are listed as their plans had them, oldest changeover first, in th
   // The second of these changeovers has its tick taken back.
   for ticks in [1, 2, 1] {
     for button in ["Every station is set up for A", "Start changeover"] { tab.click(button) }
-    abandon_after(tab, ["Next beat"] + List.filled(ticks, "Set Torque at Tub"))
+    abandon(tab, after: ["Next beat"] + List.filled(ticks, "Set Torque at Tub"))
   }
 
-  expect tab.texts(css(".alert li")) == [
+  expect warning_items(tab) == [
     "Drum, Torque: Not used → b",
     "Door, Force: a → Not used",
     "Tub, Torque: Not used → c",
@@ -133,21 +131,15 @@ test "a rehearsal needs no tick, and each Start needs its own" {
   expect not has_started(tab)
   for button in [brook_box, "Start changeover"] { tab.click(button) }
   expect tally(tab)[2] == "0 of 5" and tab.count(css(".alert")) == 0
-  abandon_after(tab, [])
+  abandon(tab)
   expect tab.count(css(".alert li")) == 1 and not tab.is_checked(brook_box)
 }
 
 test "after a complete changeover, only another model needs the tick, which is for that one alone" {
   set_time_limit(120s)
   tab = start()
-  while not tab.is_visible("Close changeover") {
-    step = css(".blocking label:nth-child(1 of :not(.done, .waiting)) input")
-    fetch = css(".blocking .phases > :first-child label:nth-child(1 of :not(.done)) input")
-    tab.click([fetch, step].first_where(it => tab.is_visible(it)) else "Next beat")
-  }
-
-  tab.click("Close changeover")
-  expect tab.count(css(".alert")) == 0 and not tab.is_visible(box)
+  complete_and_close(tab)
+  expect tab.count(css(".alert")) == 0 and not tab.is_visible(confirmation)
   other = open_screen("Setups")
   other.click("Swap the models")
   for button in ["Start changeover", brook_box] { tab.click(button) }
@@ -164,7 +156,7 @@ test "the tick outlasts another tab's change of the new model, but not its Start
   other = open_screen("Setups")
   other.type("Change to", "Brook 7 kg Eco")
   expect tab.is_checked(brook_box)
-  abandon_after(other, ["Line", brook_box, "Start changeover"])
+  abandon(other, after: ["Line", brook_box, "Start changeover"])
   expect not tab.is_checked(brook_box)
 }
 
@@ -175,7 +167,7 @@ test "a tick doesn't count if the tab has missed another model or another change
   if missed == "draft" {
     open_screen("Setups").type("Change from", "Brook 7 kg Eco")
   } else {
-    abandon_after(tab, [brook_box, "Start changeover", "Next beat"])
+    abandon(tab, after: [brook_box, "Start changeover", "Next beat"])
   }
 
   unseen = tab.stored(:unsent, missed)
@@ -183,6 +175,6 @@ test "a tick doesn't count if the tab has missed another model or another change
   tab.click(brook_box)
   tab.store(:unsent, missed, unseen, is_heard: false)
   for _ in 0..2 { tab.click("Start changeover") }
-  expect not has_started(tab) and not tab.is_checked(box)
+  expect not has_started(tab) and not tab.is_checked(confirmation)
   expect tab.has_text(css(".toast"), "Another tab")
 }

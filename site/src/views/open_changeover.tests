@@ -6,7 +6,7 @@ import ./helpers {
 
 with test_tabs
 
-fn warning(tab: BrowserTab) -> List<Text> {
+fn warning_on_plan(tab: BrowserTab) -> List<Text> {
   tab.click("Plan")
   tab.texts(css(".alert", showing: "leaves the line building"))
 }
@@ -19,22 +19,22 @@ test "Plan warns of the model that the open changeover leaves on the line, on pa
   set_time_limit(120s)
   tab = start()
   tab.click("Next beat")
-  expect warning(tab).is_empty()
+  expect warning_on_plan(tab).is_empty()
   tab.click("Setups")
   tab.type("Change to", "Brook 7 kg Eco")
-  expect planned_changes(tab).size == 3 and warning(tab) == about("Cascade 9 kg")
+  expect planned_changes(tab).size == 3 and warning_on_plan(tab) == about("Cascade 9 kg")
   tab.click("Line")
   complete(tab)
   tab.click("See the report")
-  expect warning(tab) == about("Cascade 9 kg")
+  expect warning_on_plan(tab) == about("Cascade 9 kg")
   tab.reload()
-  expect warning(tab) == about("Cascade 9 kg")
+  expect warning_on_plan(tab) == about("Cascade 9 kg")
   tab.set_printing(true)
   expect tab.is_visible(about("Cascade 9 kg")[0])
   tab.set_printing(false)
   tab.click("Setups")
   tab.type("Change from", "Cascade 9 kg")
-  expect planned_changes(tab).size == 17 and warning(tab).is_empty()
+  expect planned_changes(tab).size == 17 and warning_on_plan(tab).is_empty()
 }
 
 fn rename(tab: BrowserTab, pairs: [(Str, Str)]) {
@@ -62,7 +62,8 @@ test "for every pair of models, Plan warns unless it's the open changeover's or 
       tab.type("Change to", names[3])
       tab.type("Change from", names[from])
       tab.type("Change to", names[to])
-      expect warning(tab) == if from == 1 or (from, to) == (0, 1) { [] } else { about(names[1]) }
+      expect warning_on_plan(tab)
+        == if from == 1 or (from, to) == (0, 1) { [] } else { about(names[1]) }
     }
   }
 }
@@ -71,7 +72,7 @@ test "models that are imported again are the same ones, and one that's gone is s
   tab = start_line("A,B,C,D", packing)
   for (models, is_warned) in [("X,Y", true), ("A,B", false), ("B,X", false), ("A,X,B", true)] {
     import_line(tab, models, packing)
-    expect warning(tab) == if is_warned { about("B") } else { [] }
+    expect warning_on_plan(tab) == if is_warned { about("B") } else { [] }
   }
 }
 
@@ -79,16 +80,16 @@ test "a model that takes the name of one that's gone doesn't become it" {
   tab = start_line("A,B,C,D", packing)
   import_line(tab, each("A,C", "C,A"), packing)
   rename(tab, [("C", "B")])
-  expect warning(tab) == about("B")
+  expect warning_on_plan(tab) == about("B")
 }
 
 test "a rehearsal raises no warning, and hides none about another tab's real changeover" {
   practice = open_screen("Line")
   for button in ["Watch a rehearsal", "Pause", "Setups"] { practice.click(button) }
   practice.type("Change to", "Brook 7 kg Eco")
-  expect warning(practice).is_empty()
+  expect warning_on_plan(practice).is_empty()
   _ = start()
   practice.click("Setups")
   practice.type("Change to", "Cascade 9 kg")
-  expect warning(practice) == about("Brook 7 kg Eco")
+  expect warning_on_plan(practice) == about("Brook 7 kg Eco")
 }

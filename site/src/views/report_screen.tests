@@ -1,6 +1,6 @@
 import test_tabs { BrowserTab, css, wait }
 import ./helpers {
-  enter, open_screen, plan_with, ready_cabinet, send_first_setter, start, start_with,
+  abandon, enter, open_screen, plan_with, ready_cabinet, send_first_setter, start, start_with,
 }
 
 with test_tabs
@@ -57,14 +57,8 @@ test "the timeline draws each station's beats to scale" {
 
 test "an earlier changeover's report is kept" {
   tab = run_with_holds()
-  for button in [
-    "Line",
-    "Abandon",
-    "Abandon it",
-    "Every station is set up for Brook 7 kg",
-    "Start changeover",
-    "Report",
-  ] {
+  abandon(tab, after: ["Line"])
+  for button in ["Every station is set up for Brook 7 kg", "Start changeover", "Report"] {
     tab.click(button)
   }
 

@@ -1,5 +1,5 @@
 import test_tabs { BrowserTab, css }
-import ./helpers { enter, import_csv, open_screen, planned_changes, start }
+import ./helpers { edit_stored, enter, import_csv, open_screen, planned_changes, start }
 
 with test_tabs
 
@@ -131,8 +131,7 @@ test "extra spaces inside a name don't make it a new one" {
 test "a name that an earlier version saved with a doubled space is still taken" {
   tab = open_screen("Setups")
   tab.click("Remove station")
-  saved = tab.stored(:unsent, "draft") else panic("it wasn't saved")
-  tab.store(:unsent, "draft", saved.replace("Final test", "Final  test"))
+  edit_stored(tab, "draft", "Final test", "Final  test")
   enter(tab, "Station name", "Final test")
   expect tab.value("Station name") == "Suspension"
 }
@@ -148,8 +147,7 @@ test "however untidy the saved names are, just the edits that would repeat one a
     Twin 1
     Twin#1
     """)
-  saved = tab.stored(:unsent, "draft") else panic("it wasn't saved")
-  tab.store(:unsent, "draft", saved.replace("#", space))
+  edit_stored(tab, "draft", "#", space)
   for field in ["Station name", "Name of Bolt", "Name of model A"] {
     if field == "Name of model A" { tab.click("Add or rename models") }
     before = tab.stored(:unsent, "draft")

@@ -1,14 +1,13 @@
 // A tab that's been frozen can miss what another has saved, and go on showing what it had.
 import test_tabs { css, open_tab }
-import ./helpers { drum, enter, import_line, open_screen, start, tally }
+import ./helpers { drum, edit_stored, enter, import_line, open_screen, start, tally }
 
 with test_tabs
 
 test "a tick meant for one changeover doesn't land in another" {
   tab = start()
   tab.click("Next beat")
-  saved = tab.stored(:unsent, "logbook") else panic("it wasn't saved")
-  tab.store(:unsent, "logbook", saved.replace("Side panels", "Rear panel"), is_heard: false)
+  edit_stored(tab, "logbook", "Side panels", "Rear panel", is_heard: false)
   tab.click("Fetch Side panels at Cabinet")
   expect not tab.is_checked("Fetch Rear panel at Cabinet") and tally(tab)[2] == "0 of 27"
 }
@@ -52,8 +51,7 @@ test "no press changes a changeover that the tab wasn't showing" {
 test "no edit, Undo or Redo erases setups that the tab wasn't showing" {
   tab = open_screen("Setups")
   for button in ["Remove station", "Remove station", "Undo"] { tab.click(button) }
-  saved = tab.stored(:unsent, "draft") else panic("it wasn't saved")
-  tab.store(:unsent, "draft", saved.replace("Plumbing", "Pipes"), is_heard: false)
+  edit_stored(tab, "draft", "Plumbing", "Pipes", is_heard: false)
   tab.click(each("Remove station", "Undo", "Redo"))
   expect tab.texts(css(".station-name")).has("Pipes")
 }
@@ -74,9 +72,8 @@ test "a new item's values go by the models that the form showed" {
 test "coming back to a field doesn't put its old value over another tab's" {
   tab = open_screen("Setups")
   enter(tab, "Clinch force for Cascade 9 kg", "35 kN")
-  saved = tab.stored(:unsent, "draft") else panic("it wasn't saved")
   tab.hide()
-  tab.store(:unsent, "draft", saved.replace("35 kN", "41 kN"), is_heard: false)
+  edit_stored(tab, "draft", "35 kN", "41 kN", is_heard: false)
   tab.show()
   expect open_screen("Setups").value("Clinch force for Cascade 9 kg") == "41 kN"
 }
