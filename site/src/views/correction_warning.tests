@@ -1,7 +1,8 @@
+// What Line says of setups that have been corrected while a changeover is open.
 import test_tabs { css, open_tab }
 import ./helpers {
-  damage_stored, drum, edit_stored, enter, import_line, open_screen, start, start_line, tally,
-  warning_items, warnings,
+  damage_stored, drum, edit_stored, enter, import_line, open_screen, rename_models, start,
+  start_line, tally, warning_items, warnings,
 }
 
 with test_tabs
@@ -62,9 +63,8 @@ test "models that are gone are named, and are found again if they're imported" {
 test "the old model is still gone if the new one takes its name" {
   tab = start_line("A,B", drum)
   import_line(tab, "X,B", drum)
-  for button in ["Setups", "Add or rename models"] { tab.click(button) }
-  enter(tab, "Name of model B", "A")
-  for button in ["Done", "Line"] { tab.click(button) }
+  rename_models(tab, [("B", "A")])
+  tab.click("Line")
   expect warnings(tab).starts_with("A is gone from the setups")
 }
 

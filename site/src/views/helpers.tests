@@ -18,6 +18,8 @@ pub fn start() -> BrowserTab {
 // Returns the beat, the beats held and the steps done.
 pub fn tally(tab: BrowserTab) -> List<Text> { tab.texts(css(".tally dd")) }
 
+pub fn has_started(tab: BrowserTab) -> Bool { tab.is_visible("Abandon") }
+
 // Returns the text of all the warnings on the screen.
 pub fn warnings(tab: BrowserTab) -> Text { tab.texts(css(".alert")).join(" ") }
 
@@ -97,6 +99,12 @@ pub fn start_line(models: Str, rows: [Text]) -> BrowserTab {
   tab
 }
 
+pub fn rename_models(tab: BrowserTab, pairs: [(Str, Str)]) {
+  for button in ["Setups", "Add or rename models"] { tab.click(button) }
+  for (from, to) in pairs { enter(tab, "Name of model {from}", to) }
+  tab.click("Done")
+}
+
 // Takes the open changeover to its end with no held beat, and leaves it open.
 pub fn complete(tab: BrowserTab) {
   all_done = css(".blocking header button")
@@ -113,6 +121,18 @@ pub fn complete_and_close(tab: BrowserTab) {
 
 pub fn abandon(tab: BrowserTab, after: [Text] = []) {
   for button in after + ["Abandon", "Abandon it"] { tab.click(button) }
+}
+
+// Abandons the sample with the nest swapped, and the side panels only fetched.
+pub fn abandon_with_nest_swapped() -> BrowserTab {
+  tab = start()
+  abandon(tab, after: [
+    "Fetch Base pallet nest at Cabinet",
+    "Fetch Side panels at Cabinet",
+    "Next beat",
+    "Swap Base pallet nest at Cabinet",
+  ])
+  tab
 }
 
 // Edits the text in storage, as another tab or an earlier version might have written it. "draft"

@@ -1,8 +1,9 @@
-// A plan is right only if every station is set up for the model that it changes from.
-import test_tabs { BrowserTab, css }
+// When Plan and Line doubt that every station is set up for the model to change from, and what
+// they say. Corrections are one more reason, which corrections_at_close.tests has.
+import test_tabs { css }
 import ./helpers {
-  abandon, complete_and_close, confirmation, enter, import_line, open_screen, ready_cabinet, start,
-  start_line, tally, warning_items, warnings,
+  abandon, abandon_with_nest_swapped, confirmation, enter, has_started, import_line, ready_cabinet,
+  start, start_line, warning_items, warnings,
 }
 
 with test_tabs
@@ -31,8 +32,6 @@ const whole_changeover: List<Text> = [
 ]
 
 type Afterward = nothing | undo | swap | choose_third | import_again
-
-fn has_started(tab: BrowserTab) -> Bool { tab.is_visible("Abandon") }
 
 test "there's a warning to confirm whenever the line isn't as the plan takes it to be" {
   presses = whole_changeover[..each(1, 2, 6, 7)]
@@ -72,18 +71,6 @@ test "there's a warning to confirm whenever the line isn't as the plan takes it 
   }
 }
 
-// The side panels are fetched too, but not swapped.
-fn abandon_with_nest_swapped() -> BrowserTab {
-  tab = start()
-  abandon(tab, after: [
-    "Fetch Base pallet nest at Cabinet",
-    "Fetch Side panels at Cabinet",
-    "Next beat",
-    "Swap Base pallet nest at Cabinet",
-  ])
-  tab
-}
-
 test "the warning lists what was changed, and not what was only fetched" {
   tab = abandon_with_nest_swapped()
   tab.click("Setups")
@@ -114,67 +101,4 @@ test "changes are listed as their plans had them, oldest changeover first, in th
     "Tub, Torque: Not used → c",
     "Tub, Torque: Not used → c",
   ]
-}
-
-const brook_box = "Every station is set up for Brook 7 kg"
-
-test "a rehearsal needs no tick, and each Start needs its own" {
-  tab = abandon_with_nest_swapped()
-  tab.click("Setups")
-  tab.type("Change to", "Brook 7 kg Eco")
-  for button in ["Line", "Watch a rehearsal", "End rehearsal", "Start changeover"] {
-    tab.click(button)
-  }
-
-  expect not has_started(tab)
-  for button in [brook_box, brook_box, "Start changeover"] { tab.click(button) }
-  expect not has_started(tab)
-  for button in [brook_box, "Start changeover"] { tab.click(button) }
-  expect tally(tab)[2] == "0 of 5" and tab.count(css(".alert")) == 0
-  abandon(tab)
-  expect tab.count(css(".alert li")) == 1 and not tab.is_checked(brook_box)
-}
-
-test "after a complete changeover, only another model needs the tick, which is for that one alone" {
-  set_time_limit(120s)
-  tab = start()
-  complete_and_close(tab)
-  expect tab.count(css(".alert")) == 0 and not tab.is_visible(confirmation)
-  other = open_screen("Setups")
-  other.click("Swap the models")
-  for button in ["Start changeover", brook_box] { tab.click(button) }
-  other.type("Change from", "Brook 7 kg Eco")
-  expect not tab.is_checked("Every station is set up for Brook 7 kg Eco")
-  other.type("Change from", "Brook 7 kg")
-  tab.click("Start changeover")
-  expect not tab.is_checked(brook_box) and not has_started(tab)
-}
-
-test "the tick outlasts another tab's change of the new model, but not its Start" {
-  tab = abandon_with_nest_swapped()
-  tab.click(brook_box)
-  other = open_screen("Setups")
-  other.type("Change to", "Brook 7 kg Eco")
-  expect tab.is_checked(brook_box)
-  abandon(other, after: ["Line", brook_box, "Start changeover"])
-  expect not tab.is_checked(brook_box)
-}
-
-test "a tick doesn't count if the tab has missed another model or another changeover" {
-  missed = each("draft", "logbook")
-  tab = abandon_with_nest_swapped()
-  shown = tab.stored(:unsent, missed)
-  if missed == "draft" {
-    open_screen("Setups").type("Change from", "Brook 7 kg Eco")
-  } else {
-    abandon(tab, after: [brook_box, "Start changeover", "Next beat"])
-  }
-
-  unseen = tab.stored(:unsent, missed)
-  tab.store(:unsent, missed, shown)
-  tab.click(brook_box)
-  tab.store(:unsent, missed, unseen, is_heard: false)
-  for _ in 0..2 { tab.click("Start changeover") }
-  expect not has_started(tab) and not tab.is_checked(confirmation)
-  expect tab.has_text(css(".toast"), "Another tab")
 }

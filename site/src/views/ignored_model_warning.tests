@@ -1,7 +1,7 @@
-// The next changeover has to start from the model that the open one leaves the line building.
+// What Plan says if it ignores the model that the open changeover leaves the line building.
 import test_tabs { BrowserTab, css }
 import ./helpers {
-  complete, enter, import_line, open_screen, packing, planned_changes, start, start_line,
+  complete, import_line, open_screen, packing, planned_changes, rename_models, start, start_line,
 }
 
 with test_tabs
@@ -37,12 +37,6 @@ test "Plan warns of the model that the open changeover leaves on the line, on pa
   expect planned_changes(tab).size == 17 and warning_on_plan(tab).is_empty()
 }
 
-fn rename(tab: BrowserTab, pairs: [(Str, Str)]) {
-  for button in ["Setups", "Add or rename models"] { tab.click(button) }
-  for (from, to) in pairs { enter(tab, "Name of model {from}", to) }
-  tab.click("Done")
-}
-
 test "for every pair of models, Plan warns unless it's the open changeover's or follows it" {
   set_time_limit(120s)
   tab = start_line("A,B,C,D", packing)
@@ -51,7 +45,7 @@ test "for every pair of models, Plan warns unless it's the open changeover's or 
   // These are in the order of the import, so the open changeover is from the first to the second.
   var names: List<Text> = ["A", "B", "C", "D"]
   if each(false, true) {
-    rename(tab, [("A", "E"), ("B", "A"), ("C", "B")])
+    rename_models(tab, [("A", "E"), ("B", "A"), ("C", "B")])
     names = ["E", "A", "B", "D"]
   }
 
@@ -79,7 +73,7 @@ test "models that are imported again are the same ones, and one that's gone is s
 test "a model that takes the name of one that's gone doesn't become it" {
   tab = start_line("A,B,C,D", packing)
   import_line(tab, each("A,C", "C,A"), packing)
-  rename(tab, [("C", "B")])
+  rename_models(tab, [("C", "B")])
   expect warning_on_plan(tab) == about("B")
 }
 

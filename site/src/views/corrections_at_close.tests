@@ -1,4 +1,5 @@
-// A changeover that's finished by its old steps leaves the line unlike the corrected setups.
+// The corrections that Close keeps. A changeover that's finished by its old steps leaves the line
+// unlike the corrected setups, and so in doubt before the next Start.
 import test_tabs { BrowserTab, css }
 import ./helpers {
   abandon, complete, complete_and_close, confirmation, damage_stored, edit_stored, enter,
