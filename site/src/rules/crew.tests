@@ -1,25 +1,6 @@
 import random
 import ./forecast
-import ./helpers { SmallLine, settings_taking }
-import ./journal { Pacing }
-
-// Plays the rest of a rehearsal, and returns the stations that each setter goes to.
-fn play(edit log: Journal) -> List<List<Size>> {
-  var run = log.replay()
-  var visited = run.roster.places.map(_ => List<Size>())
-  while next_entry(log) is some(entry) {
-    expect journal.apply(edit run, entry)
-    log.entries.push(entry)
-    for setter, place in run.roster.places {
-      if place is some(station) and visited[setter].last() != station {
-        visited[setter].push(station)
-      }
-    }
-  }
-
-  expect run.is_finished()
-  visited
-}
+import ./helpers { SmallLine, minute_beats, play, settings_taking }
 
 test "a rehearsal that's left alone follows the routes, and holds as forecast" (small: SmallLine) {
   var log = Journal { plan: small.plan(), pacing: small.pacing() }
@@ -61,7 +42,7 @@ test "the crew completes a rehearsal, whatever was done by hand" (small: SmallLi
 test "a setter who's been sent elsewhere starts there at once, and takes the time allowed" {
   var log = Journal {
     plan: settings_taking([[600], [120]]),
-    pacing: Pacing { gap: 2, beat_seconds: 60, setters: 1 },
+    pacing: minute_beats(2, setters: 1),
     entries: [:beat, :beat, :send(0, 1)],
   }
 
@@ -88,7 +69,7 @@ test "after All done, the crew go on as if each step had been ticked by hand" (
 test "a setter who's freed by All done starts the next station when the last was due to end" {
   var log = Journal {
     plan: settings_taking([[40, 50], [100]]),
-    pacing: Pacing { gap: 2, beat_seconds: 60, setters: 1 },
+    pacing: minute_beats(2, setters: 1),
     entries: [:beat, :beat, :tick_all(0)],
   }
 

@@ -1,62 +1,39 @@
-import ./crew
-import ./helpers { SmallLine, settings_taking, three_stations }
+import ./helpers {
+  ShortJob, SmallLine, fixture_and_setting_taking, minute_beats, play, settings_taking,
+  three_stations,
+}
 import ./journal { Journal }
-import ./plan { Change }
 
 test "a wider gap means fewer holds" {
   derived = plan.derive(three_stations())
-  expect holds(derived, Pacing { gap: 1, beat_seconds: 60 }) == [2, 0, 1]
-  expect holds(derived, Pacing { gap: 2, beat_seconds: 60 }) == [1, 0, 0]
-  expect holds(derived, Pacing { gap: 3, beat_seconds: 60 }) == [0, 0, 0]
-  expect smallest_smooth_gap(derived, Pacing { gap: 1, beat_seconds: 60 }) == 3
+  expect holds(derived, minute_beats(1)) == [2, 0, 1]
+  expect holds(derived, minute_beats(2)) == [1, 0, 0]
+  expect holds(derived, minute_beats(3)) == [0, 0, 0]
+  expect smallest_smooth_gap(derived, minute_beats(1)) == 3
   expect smallest_smooth_gap(derived, Pacing { gap: 1, beat_seconds: 1 }) is none
 }
 
-type ShortJob = Int where 0 <= it <= 200
 type SmallGap = Int where 1 <= it <= 5
-
-fn line_of(jobs: [(ShortJob, ShortJob)]) -> Plan {
-  stations = jobs.map(((first, second)) => StationPlan {
-    name: "Station",
-    changes: [
-      Change { kind: :fixture, name: "Jig", from: "A", to: "B", seconds: first },
-      Change { kind: :setting, name: "Torque", from: "1", to: "2", seconds: second },
-    ],
-  })
-
-  Plan { outgoing: "Old", incoming: "New", stations }
-}
 
 test "the forecast is what happens when the crew keeps to time" (
   jobs: List<(ShortJob, ShortJob)>,
   gap: SmallGap,
 ) {
-  line = line_of(jobs[..min(jobs.size, 10)])
-  var log = Journal { plan: line, pacing: Pacing { gap, beat_seconds: 60 } }
-  var run = log.replay()
-  while crew.next_entry(log) is some(entry) {
-    expect journal.apply(edit run, entry)
-    log.entries.push(entry)
-  }
-
-  expect run.is_finished()
+  line = fixture_and_setting_taking(jobs[..min(jobs.size, 10)])
+  var log = Journal { plan: line, pacing: minute_beats(gap) }
+  _ = play(edit log)
+  run = log.replay()
   held = List.filled_by(line.stations.size, at => run.beats.count(beat => beat.hold?.station == at))
-  expect holds(line, Pacing { gap, beat_seconds: 60 }) == held
+  expect holds(line, log.pacing) == held
 }
 
 test "the suggested gap has no holds, and a smaller one has some" (
   jobs: List<(ShortJob, ShortJob)>,
 ) {
-  line = line_of(jobs)
-  gap = smallest_smooth_gap(line, minute_beats(1, none)) else panic("these jobs are short")
-  expect holds(line, Pacing { gap, beat_seconds: 60 }).sum() == 0
-  if gap > 1 {
-    expect holds(line, Pacing { gap: gap - 1, beat_seconds: 60 }).sum() > 0
-  }
-}
-
-fn minute_beats(gap: Gap, count: SetterCount?) -> Pacing {
-  Pacing { gap, beat_seconds: 60, setters: count }
+  line = fixture_and_setting_taking(jobs)
+  gap = smallest_smooth_gap(line, minute_beats(1)) else panic("these jobs are short")
+  expect holds(line, minute_beats(gap)).sum() == 0
+  if gap > 1 { expect holds(line, minute_beats(gap - 1)).sum() > 0 }
 }
 
 fn route_times(line: Plan, pacing: Pacing) -> List<List<(Int, Int, Int)>> {
@@ -65,22 +42,22 @@ fn route_times(line: Plan, pacing: Pacing) -> List<List<(Int, Int, Int)>> {
 
 test "a change that takes no time still waits for a setter" {
   line = settings_taking([[180], [180], [180], [0]])
-  pacing = minute_beats(3, 2)
+  pacing = minute_beats(3, setters: 2)
   expect route_times(line, pacing) == [[(0, 0, 180), (2, 180, 360)], [(1, 60, 240), (3, 240, 240)]]
   expect holds(line, pacing) == [0, 0, 1, 0]
   expect smallest_smooth_gap(line, pacing) == 4 and fewest_setters(line, pacing) == 3
 }
 
 test "twenty setters can be just enough, or too few" {
-  pacing = minute_beats(30, 1)
+  pacing = minute_beats(30, setters: 1)
   expect fewest_setters(settings_taking(List.filled(20, [1800])), pacing) == 20
   expect fewest_setters(settings_taking(List.filled(21, [1800])), pacing) is none
   expect fewest_setters(settings_taking([]), pacing) == 1
 }
 
 test "the widest gap can be just enough for a setter, or too narrow" {
-  expect smallest_smooth_gap(settings_taking([[3000], [3000]]), minute_beats(1, 1)) == 99
-  expect smallest_smooth_gap(settings_taking([[3000], [3001]]), minute_beats(1, 1)) is none
+  expect smallest_smooth_gap(settings_taking([[3000], [3000]]), minute_beats(1, setters: 1)) == 99
+  expect smallest_smooth_gap(settings_taking([[3000], [3001]]), minute_beats(1, setters: 1)) is none
 }
 
 // A plain model, which goes through the changeover a second at a time.

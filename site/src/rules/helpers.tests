@@ -1,5 +1,8 @@
-import ./journal { Pacing }
+import ./belt { Gap }
+import ./crew
+import ./journal { Journal, Pacing }
 import ./plan { Change, Plan, StationPlan, Step }
+import ./setters { SetterCount }
 import ./setups { Kind, Name, Setups, WorkSeconds }
 
 fn add(
@@ -51,6 +54,37 @@ fn change_taking(seconds: WorkSeconds, kind: Kind) -> Change {
 
 pub fn settings_taking(stations: [List<WorkSeconds>]) -> Plan {
   plan_of(stations.map(times => times.map(seconds => change_taking(seconds, :setting))))
+}
+
+pub type ShortJob = Int where 0 <= it <= 200
+
+// Each station has a fixture, which has to be fetched, and then a setting.
+pub fn fixture_and_setting_taking(stations: [(ShortJob, ShortJob)]) -> Plan {
+  plan_of(stations.map(
+    ((first, second)) => [change_taking(first, :fixture), change_taking(second, :setting)]
+  ))
+}
+
+pub fn minute_beats(gap: Gap, setters: SetterCount? = none) -> Pacing {
+  Pacing { gap, beat_seconds: 60, setters }
+}
+
+// Plays the rest of a rehearsal, and returns the stations that each setter goes to.
+pub fn play(edit log: Journal) -> List<List<Size>> {
+  var run = log.replay()
+  var visited = run.roster.places.map(_ => List<Size>())
+  while crew.next_entry(log) is some(entry) {
+    expect journal.apply(edit run, entry)
+    log.entries.push(entry)
+    for setter, place in run.roster.places {
+      if place is some(station) and visited[setter].last() != station {
+        visited[setter].push(station)
+      }
+    }
+  }
+
+  expect run.is_finished()
+  visited
 }
 
 // The numbers are small so that setters often finish together, or exactly on a beat.
