@@ -60,9 +60,10 @@ pub type ShortJob = Int where 0 <= it <= 200
 
 // Each station has a fixture, which has to be fetched, and then a setting.
 pub fn fixture_and_setting_taking(stations: [(ShortJob, ShortJob)]) -> Plan {
-  plan_of(stations.map(
-    ((first, second)) => [change_taking(first, :fixture), change_taking(second, :setting)]
-  ))
+  plan_of(stations.map(((first, second)) => [
+    change_taking(first, :fixture),
+    change_taking(second, :setting),
+  ]))
 }
 
 pub fn minute_beats(gap: Gap, setters: SetterCount? = none) -> Pacing {

@@ -3,7 +3,7 @@
 import test_tabs { BrowserTab, css }
 import ./helpers {
   abandon, complete, complete_and_close, confirmation, damage_stored, edit_stored, enter,
-  import_line, planned_changes, start, start_line, warning_items,
+  import_line, planned_changes, start, start_line, warning_items, warnings,
 }
 
 with test_tabs
@@ -144,5 +144,20 @@ test "the sample's values aren't kept as corrections when the setups can't be re
   complete_and_close(tab)
   tab.store(:unsent, "draft", saved)
   for button in ["Setups", "Swap the models"] { tab.click(button) }
+  expect_named(tab, [])
+}
+
+test "a value that's corrected for both models calls for no change, and raises no doubt" {
+  set_time_limit(120s)
+  tab = start()
+  for (model, is_listed) in [("Brook 7 kg", true), ("Cascade 9 kg", false)] {
+    tab.click("Setups")
+    enter(tab, "Clinch force for {model}", "35 kN")
+    tab.click("Line")
+    expect warning_items(tab) == if is_listed { ["Cabinet, Clinch force: 32 kN"] } else { [] }
+  }
+
+  expect warnings(tab) == ""
+  complete_and_close(tab)
   expect_named(tab, [])
 }

@@ -69,3 +69,16 @@ test "a tick doesn't count if the tab has missed another model or another change
   expect not has_started(tab) and not tab.is_checked(confirmation)
   expect tab.has_text(css(".toast"), "Another tab")
 }
+
+test "the tick clears on leaving Line, on a reload and after a rehearsal" {
+  tab = start()
+  abandon(tab, after: ["Next beat", "All done at Cabinet"])
+  detours: List<List<Text>> = [["Plan", "Line"], [], ["Watch a rehearsal", "End rehearsal"]]
+  for buttons in detours {
+    tab.click(brook_box)
+    expect tab.is_checked(brook_box)
+    if buttons.is_empty() { tab.reload() }
+    for button in buttons { tab.click(button) }
+    expect not tab.is_checked(brook_box)
+  }
+}

@@ -102,3 +102,21 @@ test "changes are listed as their plans had them, oldest changeover first, in th
     "Tub, Torque: Not used → c",
   ]
 }
+
+test "an abandoned changeover's changes are listed while it's among the ten that are kept" {
+  set_time_limit(120s)
+  tab = start()
+  abandon(tab, after: ["Next beat", "All done at Cabinet"])
+  for _ in 0..10 {
+    expect warning_items(tab) == [
+      "Cabinet, Base pallet nest: PN-540 → PN-600",
+      "Cabinet, Side panels: 540 mm white → 600 mm graphite",
+    ]
+    tab.click(confirmation)
+    abandon(tab, after: ["Start changeover", "Next beat"])
+  }
+
+  expect warnings(tab) == "" and not tab.is_visible(confirmation)
+  tab.click("Report")
+  expect tab.count(css("option")) == 10
+}

@@ -1,5 +1,5 @@
 import test_tabs { css }
-import ./helpers { open_screen, start }
+import ./helpers { enter, open_screen, plan_with, start }
 
 with test_tabs
 
@@ -31,6 +31,17 @@ test "the chart gives the output that each gap loses, and a bar chooses its gap"
   tab.type("Seconds per beat", "90")
   tab.press("enter")
   expect tab.is_visible("The line should keep moving, and a gap of 3 would be enough.")
+}
+
+test "the chart has the gap's group of eight, and advises no gap that's over the limit" {
+  tab = plan_with(gap: 9)
+  expect tab.texts(css(".bars small")) == List.filled_by(8, at => "Gap {9 + at}")
+  expect tab.texts(css(".bars strong")) == List.filled_by(8, at => "{9 + at}")
+  enter(tab, "Empty slots", "99")
+  expect tab.texts(css(".bars small")) == ["Gap 97", "Gap 98", "Gap 99"]
+  enter(tab, "Empty slots", "2")
+  enter(tab, "Seconds per beat", "1")
+  expect tab.texts(css(".advice")) == ["Expect the line to be held for 722 beats."]
 }
 
 test "the bars are drawn to scale" {

@@ -1,6 +1,9 @@
 // Setters on Line.
 import test_tabs { BrowserTab, css, open_tab, wait }
-import ./helpers { enter, places, plan_with, ready_cabinet, send_first_setter, start_with, tally }
+import ./helpers {
+  complete, enter, places, plan_with, planned_changes, ready_cabinet, send_first_setter, start_with,
+  tally,
+}
 
 with test_tabs
 
@@ -67,6 +70,22 @@ test "an untick takes a free setter straight back" {
 test "every setter is free until the first beat" {
   tab = start_with(gap: 2, setters: 3)
   expect places(tab) == "" and tab.texts(css(".free"))[0] == "Setters 1, 2 and 3 are free"
+}
+
+test "a changeover with nothing to change keeps its setters, who never make a station wait" {
+  tab = plan_with(setters: 2)
+  for button in ["Setups", "Add or rename models"] { tab.click(button) }
+  enter(tab, "New model", "Delta")
+  tab.click("Done")
+  tab.type("Change to", "Delta")
+  expect planned_changes(tab).is_empty() and not tab.is_visible("Setters")
+  for button in ["Line", "Start changeover"] { tab.click(button) }
+  expect tab.texts(css(".free"))[0] == "Setters 1 and 2 are free"
+  complete(tab)
+  expect tally(tab) == ["11", "0", "0 of 0"]
+  tab.click("See the report")
+  expect tab.texts(css(".figure")) == ["11 beats", "0 beats", "2 units"]
+  expect tab.is_visible("No beat left a station waiting.")
 }
 
 test "a send takes over a rehearsal, and Play still completes it" {

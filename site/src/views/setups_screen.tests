@@ -18,6 +18,20 @@ test "an item makes steps only while its values differ" {
     == ["Clear out Side panels 540 mm white", "Set Clinch force 32 kN → 35 kN"]
 }
 
+fn shim_steps(tab: BrowserTab) -> List<Text> {
+  tab.click("Plan")
+  tab.texts(css(".words")).filter(step => step.contains("Hinge shim"))
+}
+
+test "Not used is a value if it's typed, unlike a blank" {
+  tab = open_screen("Setups")
+  tab.click("Edit Door")
+  enter(tab, "Hinge shim for Cascade 9 kg", "Not used")
+  expect shim_steps(tab) == ["Fetch Hinge shim Not used", "Swap Hinge shim HS-2 → Not used"]
+  for button in ["Setups", "Undo"] { tab.click(button) }
+  expect shim_steps(tab) == ["Remove Hinge shim HS-2"]
+}
+
 test "an item's name, kind and time all reach the plan" {
   tab = open_screen("Setups")
   enter(tab, "Name of Base pallet nest", "Nest")

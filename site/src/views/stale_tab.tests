@@ -1,6 +1,8 @@
 // A tab that's been frozen can miss what another has saved, and go on showing what it had.
 import test_tabs { css, open_tab }
-import ./helpers { drum, edit_stored, enter, import_line, open_screen, start, tally }
+import ./helpers {
+  drum, edit_stored, enter, has_started, import_line, open_screen, plan_with, start, tally,
+}
 
 with test_tabs
 
@@ -46,6 +48,14 @@ test "no press changes a changeover that the tab wasn't showing" {
   for button in line_presses[at] { tab.click(button) }
   expect tab.stored(:unsent, "logbook") == unseen and tab.stored(:unsent, "draft") == draft
   expect tally(tab) == tally(elsewhere) and tab.has_text(css("body"), "Another tab")
+}
+
+test "Start goes by the gap that the tab was showing" {
+  tab = plan_with(gap: 3)
+  tab.click("Line")
+  edit_stored(tab, "draft", `"gap":3`, `"gap":5`, is_heard: false)
+  tab.click("Start changeover")
+  expect has_started(tab) and tab.is_visible("Gap of 3")
 }
 
 test "no edit, Undo or Redo erases setups that the tab wasn't showing" {
