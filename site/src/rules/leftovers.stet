@@ -2,6 +2,7 @@
 // only if every station begins set up for the outgoing model.
 import ./journal { Journal }
 import ./logbook { CorrectedItem, Logbook, Record }
+import ./matching { NotedModels }
 import ./plan { Change, Step }
 import ./setups { Model, Setups }
 
@@ -78,8 +79,8 @@ pub data Doubt {
 
 pub fn doubt(book: Logbook, line: Setups) -> Doubt? {
   spec known = Leftovers(book)
-  spec is_other_model = known.last_complete is some(last)
-    and line.find_model(last.incoming_id, last.journal.plan.incoming) != line.outgoing
+  spec is_other_model =
+    known.last_complete is some(last) and NotedModels(last).loose_incoming(line) != line.outgoing
   spec was_corrected = known.last_complete is some(last) and not last.corrected.is_empty()
 
   claim (result is not none) == (is_other_model or was_corrected or not known.made_since.is_empty())
@@ -100,9 +101,8 @@ pub fn doubt(book: Logbook, line: Setups) -> Doubt? {
   left = Leftovers(book)
   corrected = left.last_complete?.corrected else []
   var other_built: Text? = none
-  if left.last_complete is some(last) {
-    built = last.journal.plan.incoming
-    if line.find_model(last.incoming_id, built) != line.outgoing { other_built = built }
+  if left.last_complete is some(last) and NotedModels(last).loose_incoming(line) != line.outgoing {
+    other_built = last.journal.plan.incoming
   }
 
   if other_built is none and corrected.is_empty() and left.made_since.is_empty() { return none }
@@ -113,12 +113,6 @@ pub fn doubt(book: Logbook, line: Setups) -> Doubt? {
     made_since: left.made_since,
     latest_number: book.closed.first()?.number,
   }
-}
-
-// A model that was there at Start, and has only taken a removed one's name, isn't that one.
-fn unless_renamed_as(found: Model?, id: Int?, open: Record) -> Model? {
-  model = try found
-  if model.id == id or model.id >= open.next_id { model } else { none }
 }
 
 // Names the model that `open` leaves the line building, unless the chosen models are its own or
@@ -132,9 +126,7 @@ pub fn model_ignored(open: Record, line: Setups) -> Text? {
     (result is none) == (follows or is_its_own)
   }
 
-  (from, to) = open.models_in(line)
-  outgoing = unless_renamed_as(from, open.outgoing_id, open)
-  incoming = unless_renamed_as(to, open.incoming_id, open)
+  (outgoing, incoming) = NotedModels(open).strict_pair(line)
   if incoming?.id == line.outgoing.id { return none }
   if outgoing?.id == line.outgoing.id and incoming?.id == line.incoming.id { return none }
   incoming?.name else open.journal.plan.incoming

@@ -3,17 +3,17 @@ import json { Json }
 import ./corrections
 import ./journal { Entry, Journal, Pacing }
 import ./leftovers { Doubt }
+import ./matching { NotedModels }
 import ./plan
 import ./rulebook
-import ./setups { Model, Setups }
+import ./setups { Setups }
 
 // A browser's storage is small, and a long line's record takes about 100 KB of it.
 const most_kept = 10
 
 pub data CorrectedItem is Json { station: Text, item: Text }
 
-// The ids find the two models in the setups, even if they're renamed. Early records lack them.
-// Models that were added after Start have ids from `next_id` up.
+// The three ids are for matching.stet, which says what their defaults mean for an early record.
 // `corrected` is filled in at Close, so that later edits can't change it.
 pub data Record is Json {
   key number: Int,
@@ -25,21 +25,12 @@ pub data Record is Json {
   corrected: List<CorrectedItem> = [],
 }
 
-// Finds its outgoing and incoming models. One that's gone isn't mistaken for the other, even if
-// that has taken its name.
-pub fn Record.models_in(self, line: Setups) -> (Model?, Model?) {
-  outgoing = line.find_model(@outgoing_id, @journal.plan.outgoing)
-  incoming = line.find_model(@incoming_id, @journal.plan.incoming)
-  if outgoing != incoming { return (outgoing, incoming) }
-  if incoming?.id == @incoming_id { (none, incoming) } else { (outgoing, none) }
-}
-
 // What Line is listing as corrected, if the changeover is complete. `readable` is none if the
 // setups can't be read.
 pub fn Record.corrected_items(self, readable: Setups?) -> List<CorrectedItem> {
   claim if @journal.progress().is_complete()
       and readable is some(setups)
-      and @models_in(setups) is (some(from), some(to)) {
+      and NotedModels(self).distinct_pair(setups) is (some(from), some(to)) {
     listed = corrections.find(@journal.plan, setups.stations, from, to)
     result.size == listed.size and every at, it in listed {
       result[at].station == it.station and result[at].item == it.item
@@ -49,7 +40,7 @@ pub fn Record.corrected_items(self, readable: Setups?) -> List<CorrectedItem> {
   }
 
   line = readable else return []
-  (some(outgoing), some(incoming)) = @models_in(line) else return []
+  (some(outgoing), some(incoming)) = NotedModels(self).distinct_pair(line) else return []
   if not @journal.replay().is_finished() { return [] }
   found = corrections.find(@journal.plan, line.stations, outgoing, incoming)
   found.map(it => CorrectedItem { station: it.station, item: it.item })

@@ -88,11 +88,8 @@ pub fn Setups.models(self) -> List<Model> {
   (@others + [@outgoing, @incoming]).sorted_by(model => model.id)
 }
 
-// Finds a model that was noted earlier. It may have been renamed since, or removed and added again.
-pub fn Setups.find_model(self, id: Int?, name: Str) -> Model? {
-  models = @models()
-  models.first_where(model => model.id == id)
-    else models.first_where(model => is_same_name(model.name, name))
+pub fn Setups.model_named(self, name: Str) -> Model? {
+  @models().first_where(model => is_same_name(model.name, name))
 }
 
 // Takes on a whole other line. A model whose name is known keeps its id, and the rest get new ones.
@@ -101,7 +98,7 @@ pub fn Setups.replace_with(edit self, take line: Setups) {
   line.next_id = max(line.next_id, @next_id)
   var ids = Map<Int, Int>()
   for model in line.models() {
-    ids[model.id] = @find_model(none, model.name)?.id else line.new_id()
+    ids[model.id] = @model_named(model.name)?.id else line.new_id()
   }
 
   line.outgoing.id = ids[line.outgoing.id]

@@ -6,6 +6,7 @@ import ../rules/crew
 import ../rules/journal { Entry, Journal }
 import ../rules/leftovers { Doubt }
 import ../rules/logbook { Logbook }
+import ../rules/matching { NotedModels }
 import ./planner
 
 const pause_before_beat = 1s
@@ -81,7 +82,7 @@ pub fn close() {
   if open.corrected_items(readable) != shown { return report_missed_save() }
   if @rehearsal is not none { panic("a rehearsal has no Close or Abandon button") }
   if not save(saved => saved.close(readable)) { return }
-  if run.is_finished() { planner.start_next_from(open.incoming_id, run.plan.incoming) }
+  if run.is_finished() { planner.start_next_from(NotedModels(open)) }
 }
 
 pub fn rehearse() {

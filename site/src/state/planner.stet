@@ -5,6 +5,7 @@ import extra/undo
 import widgets/toasts
 import ../rules/belt { Gap }
 import ../rules/journal { BeatSeconds, Journal, Pacing }
+import ../rules/matching { NotedModels }
 import ../rules/plan
 import ../rules/sample
 import ../rules/setters { SetterCount }
@@ -98,10 +99,11 @@ pub fn add_station(name: Name) {
 }
 
 // Once a changeover is complete, its new model is the one that the next has to change from.
-pub fn start_next_from(id: Int?, name: Str) {
+pub fn start_next_from(noted: NotedModels) {
   // The sample is then only standing in, and mustn't be saved as the planner's own.
   if @is_unreadable { return }
-  model = @line.find_model(id, name) else {
+  model = noted.loose_incoming(@line) else {
+    name = noted.incoming.name
     toasts.show("The line now builds {name}, which is no longer in the setups.", kind: :warning)
     return
   }

@@ -1,5 +1,6 @@
 import ../rules/corrections
 import ../rules/logbook { Record }
+import ../rules/matching { NotedModels }
 import ../rules/plan { Plan }
 import ../rules/setups { Model }
 import ../rules/wording
@@ -8,7 +9,7 @@ import ../state/planner
 // Says so if the setups no longer call for the open changeover's plan.
 pub view CorrectionWarning(open: Record) {
   live work = open.journal.plan
-  live models = open.models_in(planner.line)
+  live models = NotedModels(open).distinct_pair(planner.line)
 
   // The sample is then only standing in, and the page already warns of that.
   if planner.is_unreadable { return }
