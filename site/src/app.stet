@@ -65,7 +65,7 @@ view Page() {
 }
 
 view StorageWarnings() {
-  if planner.is_unreadable {
+  if planner.readable_line is none {
     <p class="alert danger">"The saved setups couldn't be read, so this is the sample line."</p>
   }
   if floor.is_unreadable {

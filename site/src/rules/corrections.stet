@@ -1,10 +1,29 @@
 // An open changeover keeps the plan that it started with. This finds where the setups have been
 // corrected since, and now call for other changes.
+import ./matching { NotedModels }
 import ./plan { Change, Plan }
-import ./setups { Item, Kind, Model, Station, is_same_name, name_key }
+import ./setups { Item, Kind, Model, Setups, Station, is_same_name, name_key }
 
 // `value` is what the new model now needs, and is empty if it doesn't use the item.
 pub data Correction { station: Text, item: Text, value: Text }
+
+// A plan can be compared with the setups only if they can be read, and still have both its models.
+// `gone` has the plan's names for its models, and `incoming` is today's name.
+pub type Finding =
+  | unreadable
+  | gone(names: List<Text>)
+  | compared(incoming: Text, found: List<Correction>)
+
+// Line shows this, and Close keeps its corrections. `line` is none if the setups can't be read.
+pub fn check(work: Plan, noted: NotedModels, line: Setups?) -> Finding {
+  today = line else return :unreadable
+  match noted.distinct_pair(today) {
+    (some(from), some(to)) => :compared(to.name, find(work, today.stations, from, to))
+    (none, some(_)) => :gone([work.outgoing])
+    (some(_), none) => :gone([work.incoming])
+    (none, none) => :gone([work.outgoing, work.incoming])
+  }
+}
 
 // A plan has no ids, so an item is known by the keys of its station's name and its own.
 data ItemKey { station: Text, item: Text }

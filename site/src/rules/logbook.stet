@@ -25,11 +25,11 @@ pub data Record is Json {
   corrected: List<CorrectedItem> = [],
 }
 
-// What Line is listing as corrected, if the changeover is complete. `readable` is none if the
-// setups can't be read.
-pub fn Record.corrected_items(self, readable: Setups?) -> List<CorrectedItem> {
+// What Close keeps of the corrections that Line is listing, which is nothing unless the changeover
+// is complete. `line` is none if the setups can't be read.
+pub fn Record.corrected_items(self, line: Setups?) -> List<CorrectedItem> {
   claim if @journal.progress().is_complete()
-      and readable is some(setups)
+      and line is some(setups)
       and NotedModels(self).distinct_pair(setups) is (some(from), some(to)) {
     listed = corrections.find(@journal.plan, setups.stations, from, to)
     result.size == listed.size and every at, it in listed {
@@ -39,10 +39,8 @@ pub fn Record.corrected_items(self, readable: Setups?) -> List<CorrectedItem> {
     result.is_empty()
   }
 
-  line = readable else return []
-  (some(outgoing), some(incoming)) = NotedModels(self).distinct_pair(line) else return []
   if not @journal.replay().is_finished() { return [] }
-  found = corrections.find(@journal.plan, line.stations, outgoing, incoming)
+  :compared(_, found) = corrections.check(@journal.plan, NotedModels(self), line) else return []
   found.map(it => CorrectedItem { station: it.station, item: it.item })
 }
 
@@ -108,10 +106,10 @@ pub fn Logbook.undo(edit self) {
 }
 
 // One that's closed before its first beat has nothing to report, and isn't kept.
-pub fn Logbook.close(edit self, readable: Setups?) {
+pub fn Logbook.close(edit self, line: Setups?) {
   claim @open is none
   claim if old @open is some(open) {
-    kept = Record { ..open, corrected: open.corrected_items(readable) }
+    kept = Record { ..open, corrected: open.corrected_items(line) }
     all = if open.journal.entries.has(:beat) { [kept] + old @closed } else { old @closed }
     @closed == all[..min(10, all.size)]
   } else {
@@ -119,16 +117,15 @@ pub fn Logbook.close(edit self, readable: Setups?) {
   }
 
   // A correction is never passed over, whatever the setups say by the next Start.
-  claim if old @open is some(open) and not open.corrected_items(readable).is_empty() {
+  claim if old @open is some(open) and not open.corrected_items(line).is_empty() {
     every later: Setups {
-      leftovers.doubt(self, later) is some(doubt)
-        and doubt.corrected == open.corrected_items(readable)
+      leftovers.doubt(self, later) is some(doubt) and doubt.corrected == open.corrected_items(line)
     }
   }
 
   var record = @open.take() else return
   proof rulebook.only_beats_move(record.journal.plan, record.journal.pacing, record.journal.entries)
-  record.corrected = record.corrected_items(readable)
+  record.corrected = record.corrected_items(line)
   if record.journal.entries.has(:beat) { @closed.insert(0, record) }
   @closed.truncate(most_kept)
 }

@@ -78,10 +78,10 @@ pub fn close() {
 
   // Setups that this tab has missed may have other corrections than the ones that it showed.
   planner.catch_up()
-  readable = copy planner.readable_line
-  if open.corrected_items(readable) != shown { return report_missed_save() }
+  line = copy planner.readable_line
+  if open.corrected_items(line) != shown { return report_missed_save() }
   if @rehearsal is not none { panic("a rehearsal has no Close or Abandon button") }
-  if not save(saved => saved.close(readable)) { return }
+  if not save(saved => saved.close(line)) { return }
   if run.is_finished() { planner.start_next_from(NotedModels(open)) }
 }
 

@@ -24,9 +24,9 @@ var open_station_id: Int? = none
 live store =
   storage.slot("draft", first_draft(), area: :unsent, on.outside_change: @history.clear())
 
-pub live is_unreadable = @store.is_unreadable
+// If the saved setups can't be read, `line` is the sample, and `readable_line` is none.
 pub live line = @store.value.setups
-pub live readable_line: Setups? = if @is_unreadable { none } else { @line }
+pub live readable_line: Setups? = if @store.is_unreadable { none } else { @line }
 pub live pacing = @store.value.pacing
 pub live work = plan.derive(@line)
 
@@ -101,7 +101,7 @@ pub fn add_station(name: Name) {
 // Once a changeover is complete, its new model is the one that the next has to change from.
 pub fn start_next_from(noted: NotedModels) {
   // The sample is then only standing in, and mustn't be saved as the planner's own.
-  if @is_unreadable { return }
+  if @readable_line is none { return }
   model = noted.loose_incoming(@line) else {
     name = noted.incoming.name
     toasts.show("The line now builds {name}, which is no longer in the setups.", kind: :warning)
