@@ -1,8 +1,8 @@
 // The changeover that's open, and the ones before it.
 import json { Json }
 import ./corrections
+import ./doubts { Doubt }
 import ./journal { Entry, Journal, Pacing }
-import ./leftovers { Doubt }
 import ./matching { NotedModels }
 import ./plan
 import ./rulebook
@@ -49,7 +49,7 @@ pub data Logbook is Json { open: Record? = none, closed: List<Record> = [] }
 
 // `confirmed` is the doubt about the line that the supervisor has checked, if there was one.
 pub fn Logbook.start(edit self, line: Setups, pacing: Pacing, confirmed: Doubt?, now: Moment) {
-  spec is_unconfirmed = leftovers.doubt(old self, line) is some(doubt) and confirmed != doubt
+  spec is_unconfirmed = doubts.find(old self, line) is some(doubt) and confirmed != doubt
 
   // Nothing starts under a warning that hasn't been confirmed. Starting twice, as from two tabs,
   // never wipes out a changeover that's under way.
@@ -66,7 +66,7 @@ pub fn Logbook.start(edit self, line: Setups, pacing: Pacing, confirmed: Doubt?,
   claim @closed == old @closed
 
   if @open is not none { return }
-  if leftovers.doubt(self, line) is some(doubt) and confirmed != doubt { return }
+  if doubts.find(self, line) is some(doubt) and confirmed != doubt { return }
   @open = Record {
     number: (@closed.first()?.number else 0) + 1,
     started: now,
@@ -119,7 +119,7 @@ pub fn Logbook.close(edit self, line: Setups?) {
   // A correction is never passed over, whatever the setups say by the next Start.
   claim if old @open is some(open) and not open.corrected_items(line).is_empty() {
     every later: Setups {
-      leftovers.doubt(self, later) is some(doubt) and doubt.corrected == open.corrected_items(line)
+      doubts.find(self, later) is some(doubt) and doubt.corrected == open.corrected_items(line)
     }
   }
 

@@ -160,8 +160,8 @@ pub fn Setups.choose_outgoing(edit self, id: Int) {
   @outgoing = replace(edit @others[at], @outgoing)
 }
 
-// After a changeover, the line builds this model. If it's the one to change to, they're swapped.
-pub fn Setups.start_from(edit self, id: Int) {
+// Unlike `choose_outgoing`, this also takes the incoming model, and then swaps the two.
+pub fn Setups.make_outgoing(edit self, id: Int) {
   if id == @incoming.id { @swap_models() } else { @choose_outgoing(id) }
 }
 

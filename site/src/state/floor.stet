@@ -3,8 +3,9 @@
 import storage
 import widgets/toasts
 import ../rules/crew
+import ../rules/doubts { Doubt }
+import ../rules/ignored_model
 import ../rules/journal { Entry, Journal }
-import ../rules/leftovers { Doubt }
 import ../rules/logbook { Logbook }
 import ../rules/matching { NotedModels }
 import ./planner
@@ -21,8 +22,10 @@ pub live is_unreadable = @store.is_unreadable
 pub live book = @store.value
 pub live active: Journal? = @rehearsal else @book.open?.journal
 
-pub live doubt: Doubt? = if @book.open is none {
-  leftovers.doubt(@book, planner.line)
+pub live doubt: Doubt? = if @book.open is none { doubts.find(@book, planner.line) } else { none }
+
+pub live ignored_model_name: Text? = if @book.open is some(open) {
+  ignored_model.find_name(open, planner.line)
 } else {
   none
 }
@@ -82,7 +85,7 @@ pub fn close() {
   if open.corrected_items(line) != shown { return report_missed_save() }
   if @rehearsal is not none { panic("a rehearsal has no Close or Abandon button") }
   if not save(saved => saved.close(line)) { return }
-  if run.is_finished() { planner.start_next_from(NotedModels(open)) }
+  if run.is_finished() { planner.choose_next_outgoing(NotedModels(open)) }
 }
 
 pub fn rehearse() {

@@ -99,7 +99,7 @@ pub fn add_station(name: Name) {
 }
 
 // Once a changeover is complete, its new model is the one that the next has to change from.
-pub fn start_next_from(noted: NotedModels) {
+pub fn choose_next_outgoing(noted: NotedModels) {
   // The sample is then only standing in, and mustn't be saved as the planner's own.
   if @readable_line is none { return }
   model = noted.loose_incoming(@line) else {
@@ -108,6 +108,6 @@ pub fn start_next_from(noted: NotedModels) {
     return
   }
 
-  change(edited => edited.start_from(model.id))
+  change(edited => edited.make_outgoing(model.id))
   toasts.show("The line now builds {model.name}, so the next changeover starts from that.")
 }

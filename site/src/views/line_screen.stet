@@ -2,7 +2,7 @@
 import icons { Icon }
 import widgets/dialog
 import ../rules/changeover { Changeover }
-import ../rules/leftovers { Doubt }
+import ../rules/doubts { Doubt }
 import ../rules/wording
 import ../state/floor
 import ../state/planner
@@ -10,8 +10,8 @@ import ../state/screens
 import ./checklists { Checklists }
 import ./conveyor { Conveyor }
 import ./correction_warning { CorrectionWarning }
+import ./doubt_warning { DoubtWarning }
 import ./from_to { FromTo }
-import ./leftover_warning { LeftoverWarning }
 
 pub view LineScreen() {
   live shown = floor.active else planner.upcoming
@@ -32,7 +32,7 @@ pub view LineScreen() {
   }
   <Conveyor run={@run}/>
   if floor.active is none {
-    <LeftoverWarning/>
+    <DoubtWarning/>
     // The box starts over for another model or another warning.
     <StartControls key={floor.doubt} doubt={floor.doubt}/>
     <Briefing/>

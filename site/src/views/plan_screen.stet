@@ -3,15 +3,15 @@ import fields
 import icons { Icon }
 import extra/data_table
 import ../rules/forecast
-import ../rules/leftovers
 import ../rules/plan { Phase }
 import ../rules/wording
 import ../state/floor
 import ../state/planner
+import ./doubt_warning { DoubtWarning }
 import ./from_to { FromTo }
 import ./gap_chart { GapChart }
+import ./ignored_model_warning { IgnoredModelWarning }
 import ./instruction { Instruction }
-import ./leftover_warning { LeftoverWarning }
 import ./routes { Routes }
 import ./tables { all_rows }
 
@@ -33,12 +33,8 @@ pub view PlanScreen() {
       "The changeover that's open keeps the plan it started with. This one is for next time."
     </p>
   }
-  if floor.book.open is some(open) and leftovers.model_ignored(open, planner.line) is some(name) {
-    <p class="alert warning">
-      "The open changeover leaves the line building {name}, but this plan starts from another model."
-    </p>
-  }
-  <LeftoverWarning/>
+  <IgnoredModelWarning/>
+  <DoubtWarning/>
   if @change_count == 0 {
     <p class="nothing">"There's nothing to change. Enter what each model needs under Setups."</p>
   } else {

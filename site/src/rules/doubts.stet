@@ -1,5 +1,5 @@
-// What earlier changeovers have left on the line. A plan comes from the setups alone, so it's right
-// only if every station begins set up for the outgoing model.
+// A plan comes from the setups alone, so it's right only if every station begins set up for the
+// outgoing model. This finds the reasons that closed changeovers give to doubt that.
 import ./journal { Journal }
 import ./logbook { CorrectedItem, Logbook, Record }
 import ./matching { NotedModels }
@@ -11,7 +11,7 @@ pub data MadeChange { station: Text, change: Change }
 
 // `last_complete` set up the whole line, and `made_since` is what abandoned changeovers have done
 // to it. The oldest changeover comes first, and each is in the line's order.
-pub data Leftovers { last_complete: Record?, made_since: List<MadeChange> }
+data Evidence { last_complete: Record?, made_since: List<MadeChange> }
 
 // Whether the newest `count` records are the ones since the last complete changeover.
 spec fn are_abandoned_since(closed: [Record], count: Int) -> Bool {
@@ -41,7 +41,7 @@ fn changes_made(log: Journal) -> List<MadeChange> {
   })
 }
 
-pub fn Leftovers.new(book: Logbook) -> Leftovers {
+fn Evidence.new(book: Logbook) -> Evidence {
   claim every count: Int {
     if are_abandoned_since(book.closed, count) {
       result.last_complete == book.closed.get(count) and every made: MadeChange {
@@ -62,7 +62,7 @@ pub fn Leftovers.new(book: Logbook) -> Leftovers {
     made_since.append(changes_made(book.closed[at].journal))
   }
 
-  Leftovers { last_complete: book.closed.get(abandoned), made_since }
+  Evidence { last_complete: book.closed.get(abandoned), made_since }
 }
 
 // Why the line may not be set up for `model`. `other_built` names the model that the last complete
@@ -77,8 +77,8 @@ pub data Doubt {
   latest_number: Int?,
 }
 
-pub fn doubt(book: Logbook, line: Setups) -> Doubt? {
-  spec known = Leftovers(book)
+pub fn find(book: Logbook, line: Setups) -> Doubt? {
+  spec known = Evidence(book)
   spec is_other_model =
     known.last_complete is some(last) and NotedModels(last).loose_incoming(line) != line.outgoing
   spec was_corrected = known.last_complete is some(last) and not last.corrected.is_empty()
@@ -98,36 +98,20 @@ pub fn doubt(book: Logbook, line: Setups) -> Doubt? {
     }
   }
 
-  left = Leftovers(book)
-  corrected = left.last_complete?.corrected else []
+  evidence = Evidence(book)
+  corrected = evidence.last_complete?.corrected else []
   var other_built: Text? = none
-  if left.last_complete is some(last) and NotedModels(last).loose_incoming(line) != line.outgoing {
+  if evidence.last_complete is some(last)
+      and NotedModels(last).loose_incoming(line) != line.outgoing {
     other_built = last.journal.plan.incoming
   }
 
-  if other_built is none and corrected.is_empty() and left.made_since.is_empty() { return none }
+  if other_built is none and corrected.is_empty() and evidence.made_since.is_empty() { return none }
   Doubt {
     model: line.outgoing,
     other_built,
     corrected,
-    made_since: left.made_since,
+    made_since: evidence.made_since,
     latest_number: book.closed.first()?.number,
   }
-}
-
-// Names the model that `open` leaves the line building, unless the chosen models are its own or
-// begin with that one.
-pub fn model_ignored(open: Record, line: Setups) -> Text? {
-  spec follows = open.incoming_id == line.outgoing.id
-  spec is_its_own = open.outgoing_id == line.outgoing.id and open.incoming_id == line.incoming.id
-
-  // Among the models that were there at Start, names have no part in it.
-  claim if line.outgoing.id < open.next_id and line.incoming.id < open.next_id {
-    (result is none) == (follows or is_its_own)
-  }
-
-  (outgoing, incoming) = NotedModels(open).strict_pair(line)
-  if incoming?.id == line.outgoing.id { return none }
-  if outgoing?.id == line.outgoing.id and incoming?.id == line.incoming.id { return none }
-  incoming?.name else open.journal.plan.incoming
 }

@@ -4,7 +4,7 @@ import ./from_to { FromTo }
 
 // Says so if the logbook gives reason to doubt that the line is set up for the outgoing model. It
 // adds no steps, since the crew may have put the stations back without the page.
-pub view LeftoverWarning() {
+pub view DoubtWarning() {
   doubt = floor.doubt else return
   stations = Set.of(doubt.made_since.map(made => made.station)).keys()
 
