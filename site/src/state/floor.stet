@@ -51,14 +51,29 @@ fn report_missed_save() {
   toasts.show("Another tab had moved on, so that wasn't recorded.", kind: :warning)
 }
 
+// Start and Close also go by the setups, of which this tab may have missed another's save too. So
+// this catches up with those first, and saves only if what `shown` reads of them is still the same.
+fn save_by_setups<T: Equal + Owned>(
+  shown: fn() -> T,
+  make_change: pure fn(edit Logbook),
+) -> ignorable Bool {
+  before = shown()
+  planner.catch_up()
+  if shown() != before {
+    report_missed_save()
+    return false
+  }
+
+  // This check is what proves app.stet's claim that a rehearsal saves nothing. Catching up may run
+  // a handler, after which the prover no longer knows what a var holds, so it can't come any
+  // earlier.
+  if @rehearsal is not none { panic("a rehearsal has no Start, Close or Abandon button") }
+  save(make_change)
+}
+
 pub fn start(confirmed: Doubt?) {
   (line, pacing, now) = (copy planner.line, planner.pacing, Clock.now())
-
-  // Setups that this tab has missed may call for another warning than the one that it showed.
-  planner.catch_up()
-  if planner.line != line { return report_missed_save() }
-  if @rehearsal is not none { panic("a rehearsal has no Start button") }
-  save(saved => saved.start(line, pacing, confirmed, now))
+  save_by_setups(() => planner.line, saved => saved.start(line, pacing, confirmed, now))
 }
 
 // In a rehearsal, doing anything by hand takes over from the crew.
@@ -76,16 +91,12 @@ pub fn undo() {
 
 pub fn close() {
   open = @book.open else return
-  run = open.journal.replay()
-  shown = open.corrected_items(planner.readable_line)
-
-  // Setups that this tab has missed may have other corrections than the ones that it showed.
-  planner.catch_up()
   line = copy planner.readable_line
-  if open.corrected_items(line) != shown { return report_missed_save() }
-  if @rehearsal is not none { panic("a rehearsal has no Close or Abandon button") }
-  if not save(saved => saved.close(line)) { return }
-  if run.is_finished() { planner.choose_next_outgoing(NotedModels(open)) }
+  was_closed =
+    save_by_setups(() => open.corrected_items(planner.readable_line), saved => saved.close(line))
+  if was_closed and open.journal.replay().is_finished() {
+    planner.choose_next_outgoing(NotedModels(open))
+  }
 }
 
 pub fn rehearse() {

@@ -36,8 +36,14 @@ pub live open_station: Station? =
 // This is the changeover that would begin if it were started now.
 pub live upcoming = Journal { plan: @work, pacing: @pacing }
 
-// Takes up any save of another tab's that this one has missed.
+// A tab that's been frozen, or come Back to, may have missed another's save. This takes that up.
 pub fn catch_up() { @store.read_again() }
+
+// The setups are saved whole, so an edit to any but the latest would erase another tab's work.
+fn latest_line() -> Setups {
+  catch_up()
+  @line
+}
 
 pub fn set_gap(gap: Gap) { @store.change(draft => draft.pacing.gap = gap) }
 
@@ -56,8 +62,7 @@ fn save(edited: Setups) {
 
 // Makes one edit that can be undone. Returns false, and says why, if it would repeat a name.
 pub fn change(make_change: fn(edit Setups)) -> ignorable Bool {
-  @store.read_again()
-  var edited = copy @line
+  var edited = latest_line()
   make_change(edit edited)
   if edited.name_repeated_since(@line) is some(name) {
     toasts.show("The name {name} is already in use.", kind: :warning)
@@ -77,14 +82,12 @@ pub fn change_item(id: Int, make_change: fn(edit Item)) {
 }
 
 pub fn undo_edit() {
-  @store.read_again()
-  var edited = copy @line
+  var edited = latest_line()
   if @history.undo(edit edited) { save(edited) }
 }
 
 pub fn redo_edit() {
-  @store.read_again()
-  var edited = copy @line
+  var edited = latest_line()
   if @history.redo(edit edited) { save(edited) }
 }
 
