@@ -19,20 +19,6 @@ claim before floor.save(_) { floor.rehearsal is none }
 // Nothing puts another line in place of the setups until the planner has said yes.
 claim before Setups.replace_with(_, _) { dialog.confirm returned true }
 
-// A field saves on `change`, which a browser doesn't send if the page goes while it has the focus.
-// So this sends it, for which each SavingField has an id.
-task save_typing {
-  loop {
-    await Window.wait_for(["pagehide", "visibilitychange"])
-
-    // A page that's come Back to may still show a value that another tab has since replaced.
-    planner.catch_up()
-    for (id, has_focus) in Window.find("input[id]", "id") {
-      if has_focus { Window.report_change(id) }
-    }
-  }
-}
-
 view Page() {
   <div on.keydown={keys.press(event)}>
     <header class="top-bar">

@@ -6,7 +6,7 @@ import ../rules/plan { Plan }
 import ../rules/setters { most_setters }
 import ../rules/wording
 import ../state/planner
-import ./saving_field { SavingField }
+import ./saving_field { BeatSecondsField, GapField, SettersField }
 
 const gaps_shown = 8
 
@@ -48,33 +48,19 @@ pub view GapChart(work: Plan, pacing: Pacing) {
       <div class="fields">
         <label>
           "Empty slots"
-          <SavingField
-            id="gap"
-            inputmode="numeric"
-            saved="{pacing.gap}"
-            value={pacing.gap}
-            on.change={planner.set_gap(value)}
-          />
+          <GapField id="gap" saved={pacing.gap} on.save={planner.set_gap(value)}/>
         </label>
         <label>
           "Seconds per beat"
-          <SavingField
+          <BeatSecondsField
             id="beat-seconds"
-            inputmode="numeric"
-            saved="{pacing.beat_seconds}"
-            value={pacing.beat_seconds}
-            on.change={planner.set_beat_seconds(value)}
+            saved={pacing.beat_seconds}
+            on.save={planner.set_beat_seconds(value)}
           />
         </label>
         <label>
           "Setters"
-          <SavingField
-            id="setters"
-            inputmode="numeric"
-            saved={pacing.setters.map(n => "{n}") else ""}
-            value={pacing.setters}
-            on.change={planner.set_setters(value)}
-          />
+          <SettersField id="setters" saved={pacing.setters} on.save={planner.set_setters(value)}/>
         </label>
       </div>
       if pacing.setters is not none { <FewestSetters work={work} pacing={pacing}/> }

@@ -1,6 +1,6 @@
 import widgets/toasts
 import ../rules/setups { Name, is_same_name, name_from }
-import ./saving_field { SavingField }
+import ./saving_field { TextField }
 
 // Renames something as soon as the person leaves the field. A blank name is turned down.
 pub view NameField(id: HtmlName, name: Text, on.rename: Name, ...input) {
@@ -12,7 +12,7 @@ pub view NameField(id: HtmlName, name: Text, on.rename: Name, ...input) {
     }
   }
 
-  <SavingField id={id} saved={name} value={name} on.change={rename(value)} .../>
+  <TextField id={id} saved={name} on.save={rename(value)} .../>
 }
 
 // Adds something that needs only a name, which mustn't be one of those that are `taken`.

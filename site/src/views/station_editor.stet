@@ -6,7 +6,7 @@ import ../rules/plan
 import ../rules/setups { Item, Kind, Model, Station, WorkSeconds, name_from }
 import ../state/planner
 import ./name_field { NameField }
-import ./saving_field { SavingField }
+import ./saving_field { TextField, WorkSecondsField }
 import ./tables { all_rows }
 
 pub view StationEditor(station: Station) {
@@ -78,14 +78,12 @@ view Cell(item: Item, field: Str) {
     </select>
     "outgoing" => <ValueField item={item} model={planner.line.outgoing}/>
     "incoming" => <ValueField item={item} model={planner.line.incoming}/>
-    "seconds" => <SavingField
+    "seconds" => <WorkSecondsField
       id="seconds-{item.id}"
       class="cell"
       aria-label="Seconds to change {item.name}"
-      inputmode="numeric"
-      saved="{item.seconds}"
-      value={item.seconds}
-      on.change={planner.change_item(item.id, it => it.seconds = value)}
+      saved={item.seconds}
+      on.save={planner.change_item(item.id, it => it.seconds = value)}
     />
     else => <button
       class="ghost icon"
@@ -100,7 +98,7 @@ view Cell(item: Item, field: Str) {
 
 // The field starts over for another model, so that a half-typed value can't change columns.
 view ValueField(item: Item, model: Model) {
-  <SavingField
+  <TextField
     key={model.id}
     id="value-{item.id}-{model.id}"
     class="cell"
@@ -108,8 +106,7 @@ view ValueField(item: Item, model: Model) {
     aria-label="{item.name} for {model.name}"
     placeholder="Not used"
     saved={item.value(model)}
-    value={item.value(model)}
-    on.change={planner.change_item(item.id, it => it.set_value(model, value))}
+    on.save={planner.change_item(item.id, it => it.set_value(model, value))}
   />
 }
 
