@@ -1,5 +1,7 @@
 import test_tabs { css, open_tab, wait }
-import ./views/helpers { damage_stored, drum, enter, start, start_line, tally }
+import ./views/helpers {
+  damage_stored, drum, enter, import_csv, open_screen, start, start_line, tally,
+}
 
 with test_tabs
 
@@ -9,6 +11,36 @@ test "the first visit shows the sample line, and how much changes at each statio
     == ["Cabinet", "Suspension", "Drum", "Motor", "Plumbing", "Door", "Controls", "Final test"]
   expect tab.texts(css(".gantry small")).join(", ")
     == "2 changes, 1 change, 3 changes, 2 changes, No changes, 3 changes, 3 changes, 2 changes"
+}
+
+// Keep this in step with "A first changeover" in README.md.
+test "the README's first changeover runs as it's shown" {
+  set_time_limit(120s)
+  tab = open_screen("Setups")
+  import_csv(tab, """
+    Station,Kind,Item,Seconds,Alpha,Beta
+    Drum,Fixture,Cradle,150,C-1,C-2
+    Drum,Part,Bearing,30,BK-6,BK-6
+    Door,Setting,Torque,30,24 Nm,30 Nm
+    """)
+  tab.click("Plan")
+  expect tab.texts(css(".words .title")) == ["Fetch Cradle", "Swap Cradle", "Set Torque"]
+  expect tab.is_visible("Expect the line to be held for 1 beat. A gap of 3 would keep it moving.")
+
+  for button in ["Line", "Start changeover", "Fetch Cradle at Drum"] { tab.click(button) }
+  for button in ["Next beat", "Next beat", "Set Torque at Door"] { tab.click(button) }
+  expect tab.is_visible("Drum has 1 step left")
+  for button in ["Hold a beat", "Swap Cradle at Drum"] { tab.click(button) }
+  for _ in 0..3 { tab.click("Next beat") }
+  expect tab.is_visible("Changeover complete")
+
+  tab.click("See the report")
+  expect tab.texts(css("h1")) == ["Drum held up the line"]
+  expect tab.texts(css(".figure")) == ["6 beats", "1 beat", "3 units"]
+  expect tab.texts(css(".delays li")) == ["Swap Cradle (1 beat)"]
+  expect tab.is_visible("2 to the gap and 1 to holds")
+  for button in ["Line", "Close changeover"] { tab.click(button) }
+  expect tab.texts(css("h1")) == ["Beta → Alpha"]
 }
 
 test "N calls one beat however long it's held, and each screen has its own Undo" {
